@@ -12,7 +12,7 @@ pub data Samples { baseline: List<Sample>, canary: List<Sample> }
 pub type Direction = increase | decrease | either
 
 // A p-value is rounded once, so that all that's worked out from it is exact.
-type Fraction = Decimal(12)
+pub type Fraction = Decimal(12)
 pub type Probability = Fraction where 0 <= it <= 1
 
 pub fn p_value(samples: Samples, bad: Direction, tolerance: Tolerance) -> Probability {
