@@ -32,7 +32,7 @@ pub fn p_value(samples: Samples, bad: Direction, tolerance: Tolerance) -> Probab
 // canary's were worse than all of the baseline's by more than the tolerance.
 pub fn p_value_of_worst_canary(samples: Samples, bad: Direction) -> Probability {
   (m, n) = (F64(samples.baseline.size), F64(samples.canary.size))
-  estimate = normal_tail(excess: m * n, variance: m * n * (m + n + 1.0) / 3.0)
+  estimate = normal_tail(z_score(excess: m * n, variance: m * n * (m + n + 1.0) / 3.0))
   chance = (ln_factorial(m) + ln_factorial(n) - ln_factorial(m + n)).exp()
   sides = if bad is :either { 2.0 } else { 1.0 }
   to_probability(sides * max(estimate, chance))
@@ -52,27 +52,37 @@ fn fixed_point(number: Sample) -> i128 {
 // lists are in ascending order.
 fn p_of_exceeding(high: [i128], low: [i128], margin: i128) -> F64 {
   pool = high + low.map(value => value + margin)
-  doubled = ranks.doubled_ranks(pool)
-  mean = pool.size + 1
+  deviations = ranks.doubled_ranks(pool).map(rank => F64(rank - (pool.size + 1)))
+  if deviations.all(deviation => deviation == 0.0) { return 1.0 }  // Every sample is the same.
 
-  // Taking the variance from the ranks themselves allows for ties.
-  squares = doubled.sum(rank => F64(rank - mean).powi(2))
-  if squares == 0.0 { return 1.0 }  // Every sample is the same.
-  variance = squares * F64(high.size) * F64(low.size) / (F64(pool.size) * F64(pool.size - 1))
-  excess = doubled[..high.size].sum() - high.size * mean
+  // These are the moments of `high`'s rank sum over all of the ways to split the pool, ties and all.
+  (m, n, total) = (F64(high.size), F64(low.size), F64(pool.size))
+  spread = m * n / (total * (total - 1.0))
+  variance = spread * deviations.sum(deviation => deviation.powi(2))
+  lean = if m == n { 0.0 } else { (n - m) / (total - 2.0) }
+  skewness = lean * spread * deviations.sum(deviation => deviation.powi(3)) / variance.pow(1.5)
+  z = z_score(excess: deviations[..high.size].sum(), variance: variance)
 
-  // Where most samples tie, as error counts do at 0, the normal curve can be too low by many powers
-  // of ten. The true p-value is at least the chance of the very split that was seen.
+  // Where most samples tie, as error counts do at 0, the normal curve alone gives p-values that are
+  // far too low. So allow for the skew, and for the chance of the very split that was seen, which
+  // the true p-value can't be under.
   chance = (ln_orderings(high) + ln_orderings(low) - ln_orderings(pool.sorted())).exp()
-  max(normal_tail(excess: F64(excess), variance: variance), chance)
+  max(normal_tail(allow_for_skew(z, skewness)), chance)
 }
 
-// Returns the chance that a sum of doubled ranks is at least `excess` above its mean, by the normal
-// approximation. The continuity correction is half of a rank, which is 1 here.
-fn normal_tail(excess: F64, variance: F64) -> F64 {
-  z = (excess - 1.0) / variance.sqrt()
-  (z / 2.0.sqrt()).erfc() / 2.0
+// `excess` is how far a sum of doubled ranks is above its mean. The continuity correction is half
+// of a rank, which is 1 here.
+fn z_score(excess: F64, variance: F64) -> F64 { (excess - 1.0) / variance.sqrt() }
+
+// Lowers z if the upper tail is the long one. This is Wilson and Hilferty's transformation,
+// arranged so that it doesn't divide by the skewness.
+fn allow_for_skew(z: F64, skewness: F64) -> F64 {
+  if z <= 0.0 or skewness <= 0.0 { return z }
+  root = (1.0 + skewness * z / 2.0).cbrt()
+  min(z, 3.0 * z / (root * root + root + 1.0) + skewness / 6.0)
 }
+
+fn normal_tail(z: F64) -> F64 { (z / 2.0.sqrt()).erfc() / 2.0 }
 
 // Returns the logarithm of the number of different orders in which these values could come.
 fn ln_orderings(ascending: [i128]) -> F64 {

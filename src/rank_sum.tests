@@ -53,17 +53,25 @@ fn plain_p(high: [Int], low: [Int]) -> F64 {
   (m, n, total) = (F64(high.size), F64(low.size), F64(high.size + low.size))
   u = F64(high.sum(a => 2 * low.count(b => a > b) + low.count(b => a == b))) / 2.0
 
-  var tie_term = 0.0, chance = 1.0 / choose(high.size + low.size, high.size)
+  var tie_term = 0.0, cubes = 0.0, chance = 1.0 / choose(high.size + low.size, high.size)
   for value in Set.of(high + low) {
     in_high = high.count(a => a == value)
     tied = in_high + low.count(b => b == value)
     if F64(tied) == total { return 1.0 }
     tie_term += F64(tied * tied * tied - tied)
     chance *= choose(tied, in_high)
+    balance = (high + low).sum(other => (value - other).sign())
+    cubes += F64(tied) * (F64(balance) / 2.0).powi(3)
   }
 
   variance = m * n / 12.0 * (total + 1.0 - tie_term / (total * (total - 1.0)))
-  max(0.5 * ((u - m * n / 2.0 - 0.5) / (2.0 * variance).sqrt()).erfc(), chance)
+  var z = (u - m * n / 2.0 - 0.5) / variance.sqrt()
+  skew = cubes * m * n * (n - m) / (total * (total - 1.0) * (total - 2.0)) / variance.pow(1.5)
+  if z > 0.0 and skew > 0.0 {
+    z = min(z, 6.0 / skew * ((skew * z / 2.0).log1p() / 3.0).expm1() + skew / 6.0)
+  }
+
+  max(0.5 * (z / 2.0.sqrt()).erfc(), chance)
 }
 
 fn choose(n: Int, k: Int) -> F64 {
@@ -97,4 +105,19 @@ test "the worst canary's p-value is that of two sides that don't overlap" {
   canary = List.filled_by(each(1, 2, 3, 10, 40), i => F64(100 + i))
   (samples, bad) = (samples_of(baseline, canary), each(Direction.increase, Direction.either))
   expect p_value_of_worst_canary(samples, bad) == p_value(samples, bad, 0.0)
+}
+
+test "ties don't hide a canary that's worse in every sample" (baseline: Side, canary: Side) {
+  samples = samples_of(from_tenths(baseline), from_tenths(canary).map(sample => sample + 10.0))
+  expect p_value(samples, :increase, 1.0) <= p_value_of_worst_canary(samples, :increase)
+}
+
+test "nor do they when one side is small, and all but a few samples of each side are the same" {
+  (baseline_size, canary_size) = (each(1, 2, 3, 10, 1000), each(1, 2, 3, 10, 1000))
+  (baseline_odd, canary_odd) = (each(0, 1, 3), each(0, 1, 3))
+  samples = samples_of(
+    List.filled_by(baseline_size, i => if i < baseline_odd { -1.0 } else { 0.0 }),
+    List.filled_by(canary_size, i => if i < canary_odd { 2.0 } else { 1.0 }),
+  )
+  expect p_value(samples, :increase, 0.0) <= p_value_of_worst_canary(samples, :increase)
 }

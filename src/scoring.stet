@@ -1,0 +1,149 @@
+// From each metric's samples to a comparison, and from all of the comparisons to a verdict.
+import ./holm
+import ./rank_sum { Direction, Fraction, Probability, Sample, Samples, Tolerance }
+
+pub type MetricName = Text where 1 <= it.size <= 200
+pub type Weight = Decimal(4) where 0 <= it <= 1_000_000
+pub type Score = Decimal(2) where 0 <= it <= 100
+pub type Alpha = Fraction where 0.000001 <= it <= 0.5
+
+// One metric's line in the scoring plan.
+pub data Metric {
+  name: MetricName,
+  weight: Weight,
+  bad_direction: Direction,
+  tolerance: Tolerance,
+  critical: Bool,
+}
+
+// A metric fails if its adjusted p-value is at most `alpha`. The other two are the lowest scores
+// that earn those verdicts.
+pub data Thresholds { alpha: Alpha = 0.05, pass_score: Score = 95, marginal_score: Score = 75 }
+  where marginal_score <= pass_score, "marginal_score can't be over pass_score"
+
+pub data Summary { count: Int, median: F64 }
+pub data Comparison { metric: Metric, baseline: Summary, canary: Summary, p_value: Probability }
+
+pub fn compare(metric: Metric, samples: Samples) -> Comparison {
+  claim identical(result.metric, metric)
+
+  Comparison {
+    metric,
+    baseline: summarize(samples.baseline),
+    canary: summarize(samples.canary),
+    p_value: rank_sum.p_value(samples, metric.bad_direction, metric.tolerance),
+  }
+}
+
+fn summarize(samples: [Sample]) -> Summary {
+  require not samples.is_empty()
+
+  ascending = samples.sorted_by(sample => sample)
+  count = samples.size
+  Summary { count, median: (ascending[(count - 1) / 2] + ascending[count / 2]) / 2.0 }
+}
+
+pub type Verdict = pass | marginal | fail
+
+pub data Finding { comparison: Comparison, adjusted_p_value: Probability, passed: Bool }
+
+pub fn Finding.is_veto(self) -> Bool { @comparison.metric.critical and not @passed }
+
+// The findings are in the order that Holm's method tested them. Only `judge` makes a Report.
+pub type Report {
+  pub readonly verdict: Verdict,
+  pub readonly score: Score,
+  pub readonly findings: List<Finding>,
+}
+  claim every finding in @findings {
+    if finding.comparison.metric.critical and not finding.passed { @verdict is :fail }
+  }
+  claim every step in 1..@findings.size {
+    @findings[step - 1].adjusted_p_value <= @findings[step].adjusted_p_value
+  }
+
+pub fn judge(comparisons: [Comparison], thresholds: Thresholds) -> Report {
+  require comparisons.any(comparison => comparison.metric.weight > 0)
+
+  // Each metric is judged exactly once, smallest p-value first, by its Holm-adjusted p-value.
+  claim is_permutation(result.findings.map(finding => finding.comparison), comparisons)
+  claim result.findings.map(finding => finding.comparison.p_value).is_sorted()
+  claim holm.is_adjustment(
+    result.findings.map(finding => finding.comparison.p_value),
+    result.findings.map(finding => finding.adjusted_p_value),
+  )
+  claim every finding in result.findings {
+    finding.passed == (finding.adjusted_p_value > thresholds.alpha)
+  }
+
+  claim is_passing_share(result.score, result.findings)
+  claim if result.findings.any(
+    finding => finding.comparison.metric.critical and not finding.passed
+  ) {
+    result.verdict is :fail
+  } else {
+    (result.verdict is :pass) == (result.score >= thresholds.pass_score)
+      and (result.verdict is :fail) == (result.score < thresholds.marginal_score)
+  }
+
+  // A release that gave no metric cause for alarm is never held back.
+  claim if comparisons.all(comparison => comparison.p_value > thresholds.alpha) {
+    result.verdict is :pass and result.score == 100
+  }
+
+  // Clear evidence against a critical metric always stops a release, whatever the other metrics do.
+  claim every comparison in comparisons {
+    if comparison.metric.critical and comparison.p_value * comparisons.size <= thresholds.alpha {
+      result.verdict is :fail
+    }
+  }
+
+  in_order = comparisons.sorted_by(comparison => comparison.p_value)
+  adjusted = holm.adjust(in_order.map(comparison => comparison.p_value))
+  findings = List.filled_by(in_order.size, step => Finding {
+    comparison: in_order[step],
+    adjusted_p_value: adjusted[step],
+    passed: adjusted[step] > thresholds.alpha,
+  })
+
+  prove if comparisons.all(comparison => comparison.p_value > thresholds.alpha) {
+    findings.all(finding => finding.passed)
+  } by {
+    prove every step in 0..in_order.size { in_order[step].p_value > thresholds.alpha }
+    prove every step in 0..in_order.size { adjusted[step] >= in_order[step].p_value }
+  }
+
+  score = score_of(findings)
+  is_vetoed = findings.any(finding => finding.is_veto())
+  Report { verdict: verdict_for(score, is_vetoed, thresholds), score, findings }
+}
+
+// The score is the passing metrics' percentage of the weight, rounded down to a hundredth.
+spec fn is_passing_share(score: Score, findings: [Finding]) -> Bool {
+  whole = findings.sum(finding => finding.comparison.metric.weight.units)
+  part =
+    findings.sum(finding => if finding.passed { finding.comparison.metric.weight.units } else { 0 })
+  whole > 0 and score.units * whole <= 10_000 * part < (score.units + 1) * whole
+}
+
+fn score_of(findings: [Finding]) -> Score {
+  proved require findings.any(finding => finding.comparison.metric.weight > 0)
+  claim is_passing_share(result, findings)
+  claim if findings.all(finding => finding.passed) { result == 100 }
+
+  var total = 0, passing = 0
+  for finding in findings {
+    weight = finding.comparison.metric.weight.units
+    total += weight
+    if finding.passed { passing += weight }
+  }
+
+  hundredths = 10_000 * passing / total
+  prove 0 <= hundredths <= 10_000  // So the range of a Score never has to stop one.
+  Score.units(hundredths)
+}
+
+fn verdict_for(score: Score, is_vetoed: Bool, thresholds: Thresholds) -> Verdict {
+  if is_vetoed or score < thresholds.marginal_score { return :fail }
+  if score < thresholds.pass_score { :marginal } else { :pass }
+}

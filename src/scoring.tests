@@ -1,0 +1,80 @@
+import random
+
+fn metric(name: MetricName, weight: Weight, critical: Bool = false) -> Metric {
+  Metric { name, weight, bad_direction: :increase, tolerance: 0.0, critical }
+}
+
+fn with_p(metric: Metric, p_value: Probability) -> Comparison {
+  summary = Summary { count: 1, median: 0.0 }
+  Comparison { metric, baseline: summary, canary: summary, p_value }
+}
+
+// Judges two metrics by the default thresholds. The first passes and the second fails.
+fn outcome(passing: Weight, failing: Weight, critical: Bool = false) -> (Verdict, Score) {
+  comparisons = [with_p(metric("a", passing), 0.5), with_p(metric("b", failing, critical), 0.001)]
+  report = judge(comparisons, Thresholds {})
+  (report.verdict, report.score)
+}
+
+test "a score that reaches a threshold earns its verdict, and rounding never lifts one to it" {
+  expect outcome(95, 5) == (:pass, 95)
+  expect outcome(94.9999, 5.0001) == (:marginal, 94.99)
+  expect outcome(3, 1) == (:marginal, 75)
+  expect outcome(2, 1) == (:fail, 66.66)
+  expect outcome(0, 1) == (:fail, 0)
+  expect outcome(1_000_000, 0.0001) == (:pass, 99.99)
+}
+
+test "a critical metric that fails vetoes a passing score, even if it has no weight" {
+  expect outcome(99, 1, critical: true) == (:fail, 99)
+  expect outcome(1, 0, critical: true) == (:fail, 100)
+}
+
+test "the step-down stops at the first metric that passes, and ties keep the plan's order" {
+  report = judge(
+    [
+      with_p(metric("errors", 1, critical: true), 0.04),
+      with_p(metric("memory", 1), 0.02),
+      with_p(metric("latency", 1), 0.0125),
+      with_p(metric("cpu", 1), 0.02),
+    ],
+    Thresholds {},
+  )
+
+  expect report.findings.map(it => it.comparison.metric.name)
+    == ["latency", "memory", "cpu", "errors"]
+  expect report.findings.map(it => it.adjusted_p_value) == [0.05, 0.06, 0.06, 0.06]
+  expect report.findings.map(it => it.passed) == [false, true, true, true]
+  expect report.verdict is :marginal
+}
+
+test "a summary has the count and the median" {
+  expect summarize([9.0, 1.0, 4.0]) == Summary { count: 3, median: 4.0 }
+  expect summarize([9.0, 1.0, 4.0, 2.0]) == Summary { count: 4, median: 3.0 }
+}
+
+type Noise = smooth | few_values | rare_errors
+
+fn draw(edit rng: random.Rng, noise: Noise, count: Int) -> List<Sample> {
+  List.filled_by(count, _ => Sample(match noise {
+    :smooth => F64(rng.below(1_000_000))
+    :few_values => F64(rng.below(4))
+    :rare_errors => if rng.below(30) == 0 { F64(1 + rng.below(9)) } else { 0.0 }
+  }))
+}
+
+test "a canary that's the same as its baseline raises an alarm in no more than about 1 run of 20" {
+  set_time_limit(120s)
+  (noise, (baseline_size, canary_size)) = (each(Noise.all), each((20, 20), (100, 10), (300, 30)))
+  var rng = random.new(1), alarms = 0
+  for _ in 0..400 {
+    comparisons = List.filled_by(20, _ => {
+      baseline = draw(edit rng, noise, baseline_size)
+      compare(metric("m", 1), Samples { baseline, canary: draw(edit rng, noise, canary_size) })
+    })
+
+    if judge(comparisons, Thresholds {}).score < 100 { alarms += 1 }
+  }
+
+  expect alarms <= 29  // That's the 20 that are due, and two standard deviations.
+}
