@@ -7,10 +7,16 @@ import server/auth
 import server/config
 import server/http
 import server/members
+import server/private_rows
 import server/saved_state
+import ./access
 import ./accounts
 import ./state { database }
 import ./teams
+
+// A team's rows can only be read through these, and each has a claim about whom it lets in. That
+// trusts sign-in, and doesn't follow a row once it's been read.
+claim never uses private_rows.read_as except [access.viewer_for, access.writer_for]
 
 fn add_routes(edit router: http.Router<Text>) {
   accounts.add_routes(edit router)
@@ -30,7 +36,7 @@ fn main() {
 
   http_config = http.Config {
     max_body: 65_536,
-    logged_params: ["id"],  // The log shows each write's :id, so it mustn't be a secret.
+    logged_params: ["team", "member"],  // The log shows these for each write.
   }
 
   // Check the settings first, since opening the data may upgrade it, and that can't be undone.

@@ -1,7 +1,9 @@
 // These tests run the real server on a simulated network, disk and clock.
+import json
+import tasks
 import server/access_test { Customer }
 import server/request_search
-import server/scenarios { TestClient, anonymous, as_user, kill, start }
+import server/scenarios { TestClient, anonymous, as_user, kill, start, stored_rows, wait }
 
 fn with_server(scenario: fn()) { scenarios.run(main, scenario) }
 
@@ -24,15 +26,86 @@ test "a team is created once for each idempotency key, even after a crash" with 
   })
 }
 
+// Returns the new team's path.
+fn new_team(founder: TestClient, name: Str = "Checkout") -> Text {
+  id = founder.post("/teams", json.object().put("name", name).finish()).text_at("id")
+  "/teams/{id}"
+}
+
+fn id_of(name: Str) -> Text {
+  anonymous().post("/login", "name={name}&password={name}+password", :form).text_at("id")
+}
+
+fn naming(id: Str) -> Text { json.object().put("id", id).finish() }
+
+// Returns the new member's path.
+fn add_member(by: TestClient, team: Str, name: Str) -> Text {
+  id = id_of(name)
+  expect by.post("{team}/members", naming(id)).status() == 201
+  "{team}/members/{id}"
+}
+
+test "someone sees a team only while they're a member" with scenarios {
+  with_server(() => {
+    (ann, bo) = (sign_up("ann"), sign_up("bo"))
+    team = new_team(ann)
+    expect bo.get("{team}/members").status() == 404
+    expect bo.post("{team}/members", naming(id_of("bo"))).status() == 404
+    expect ann.post("{team}/members", naming("bo")).status() == 404
+
+    seat = add_member(ann, team, "bo")
+    expect ann.post("{team}/members", naming(id_of("bo"))).status() == 409
+    expect bo.get("/teams").text_at("teams.0.name") == "Checkout"
+    expect bo.get("{team}/members").text_at("members.1.name") == "bo"
+
+    expect ann.delete(seat).status() == 204
+    expect bo.get("{team}/members").status() == 404
+    expect bo.get("/teams").int_at("teams.size") == 0
+  })
+}
+
+test "when its two members leave at once, a team keeps one of them" with scenarios {
+  with_server(() => {
+    (ann, bo) = (sign_up("ann"), sign_up("bo"))
+    team = new_team(ann)
+    bo_seat = add_member(ann, team, "bo")
+    ann_seat = "{team}/members/{id_of("ann")}"
+    statuses = simulate(only: [], () => {
+      tasks.all(() => ann.delete(ann_seat).status(), () => bo.delete(bo_seat).status())
+    })
+
+    expect statuses is (204, 409) | (409, 204)
+  })
+}
+
+test "a deleted account leaves its teams, and one that it was alone in is deleted" with scenarios {
+  with_server(() => {
+    (ann, bo) = (sign_up("ann"), sign_up("bo"))
+    (_, team) = (new_team(ann), new_team(ann))
+    _ = add_member(ann, team, "bo")
+    expect ann.delete("/me").status() == 204
+    wait(1m)
+    expect stored_rows("teams").size == 1
+    expect bo.get("{team}/members").int_at("members.size") == 1
+  })
+}
+
 // Creates one customer, which is a team. The next two tests find each route by themselves.
 fn set_up_customer(name: Str) -> Customer {
-  (owner, spare) = (sign_up(name), log_in(name))
-  Customer { people: [owner], leavers: [(spare, spare.new_request("POST", "/logout", ""))] }
+  (founder, spare) = (sign_up(name), sign_up("{name}_spare"))
+  team = new_team(founder, name)
+  seat = add_member(founder, team, "{name}_spare")
+  Customer {
+    people: [founder, log_in(name)],
+    leavers: [(spare, founder.new_request("DELETE", seat, ""))],
+  }
 }
 
 test "each route keeps teams apart" with scenarios {
   set_time_limit(5m)
-  access_test.run(with_server, set_up_customer)
+
+  // Anyone may be added to a team that they've given their account's id to.
+  access_test.run(with_server, set_up_customer, [:shared_input("POST /teams/:team/members", "id")])
 }
 
 // This sends thousands of generated requests, and fails if one breaks a rule in state.stet, causes

@@ -55,7 +55,8 @@ fn p_of_exceeding(high: [i128], low: [i128], margin: i128) -> F64 {
   deviations = ranks.doubled_ranks(pool).map(rank => F64(rank - (pool.size + 1)))
   if deviations.all(deviation => deviation == 0.0) { return 1.0 }  // Every sample is the same.
 
-  // These are the moments of `high`'s rank sum over all of the ways to split the pool, ties and all.
+  // These are the moments of `high`'s rank sum over all of the ways to split the pool, ties and
+  // all.
   (m, n, total) = (F64(high.size), F64(low.size), F64(pool.size))
   spread = m * n / (total * (total - 1.0))
   variance = spread * deviations.sum(deviation => deviation.powi(2))

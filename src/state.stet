@@ -7,11 +7,11 @@ import server/store
 pub type TeamName = Text where 1 <= it.size <= 200
 pub data Team { name: TeamName, creator: Text, members: List<Text> }
 
-pub data TeamIndexes { seat: store.Index<(Text, Text)>, creator: store.Index<Text> }
+pub data TeamIndexes { member: store.Index<Text>, creator: store.Index<Text> }
 
 pub TeamIndexes is store.Indexes<Text, Private<Team>> {
-  fn add_keys(edit self, id: Text, stored: Private<Team>) {
-    for member in stored.read_for_index(@seat).members { @seat.add((member, id)) }
+  fn add_keys(edit self, _id: Text, stored: Private<Team>) {
+    for member in stored.read_for_index(@member).members { @member.add(member) }
     @creator.add(stored.read_for_index(@creator).creator)
   }
 }
@@ -27,7 +27,7 @@ pub State is store.Tables
 pub const database = saved_state.Database<State>.new()
 
 pub fn State.is_member(self, member: Str, team: Str) -> Bool {
-  @teams.count_by(it => it.seat, (member, team)) > 0
+  @teams.all_with_key(it => it.member, member).from(team).through(team).count() > 0
 }
 
 pub State is saved_state.Stored {

@@ -1,0 +1,40 @@
+// Who may see what. Handlers look inside rows only through a Viewer, and don't test the caller
+// themselves.
+import error
+import server/http
+import server/private_rows { Private, Reader }
+import server/saved_state { Tx }
+import ./state { State }
+
+// The right to read one team's rows.
+pub check Viewer { reader: Reader }
+
+// Someone else's team gets 404, as if it didn't exist.
+pub fn viewer_for(state: State, caller: http.SignedIn<Text>, team: Str) -> Viewer {
+  claim if succeeds {
+    result.reader.owner == team and state.is_member(caller.id, team)
+  }
+
+  if not state.is_member(caller.id, team) { fail error.not_found() }
+  Viewer { reader: private_rows.read_as(team) }
+}
+
+// The same for the member whom a change is made for, which a handler can't set.
+pub fn writer_for(state: State, tx: Tx, team: Str) -> Viewer {
+  claim if succeeds {
+    result.reader.owner == team and state.is_member(tx.user_id, team)
+  }
+
+  if not state.is_member(tx.user_id, team) { fail error.not_found() }
+  Viewer { reader: private_rows.read_as(team) }
+}
+
+pub fn Viewer.team(self) -> Str { @reader.owner }
+
+// Fails with 404 unless the row is there, and is the viewer's team's.
+pub fn Viewer.open<T: Copy + Owned>(self, row: Private<T>?) -> T {
+  claim if succeeds { row is some(stored) and stored.owner == @reader.owner }
+
+  stored = row else fail error.not_found()
+  error.found(stored.read(@reader))
+}
