@@ -1,0 +1,43 @@
+// Returns a plan of `count` metrics that have `size` samples on each side. Every metric is critical
+// and has the same samples on both sides, except the last, whose canary is worse in every sample.
+fn plan(count: Int, size: Int, bad_direction: Direction = :increase) -> Submission {
+  metrics = List.filled_by(count, at => NewMetric {
+    name: "metric {at}",
+    weight: 1,
+    bad_direction,
+    tolerance: 0.0,
+    critical: true,
+    baseline: List.filled_by(size, i => Sample(F64(i))),
+    canary: List.filled_by(size, i => Sample(F64(if at == count - 1 { size + i } else { i }))),
+  })
+
+  Submission { release: "v1", metrics }
+}
+
+// Returns the field that it's refused for, or none if it's accepted.
+fn refused_field(submission: Submission) -> Text? {
+  _ = submission.uploads() catch e { return Text(error.field_of(e)) }
+  none
+}
+
+test "if a plan is accepted, one critical metric that's worse in every sample fails it" {
+  submission = plan(each(1, 2, 7, 40, 200), each(1..=11), each(:increase, :either))
+  uploads = submission.uploads() catch _ { return }
+  comparisons = uploads.map(upload => scoring.compare(upload.metric, upload.samples))
+  expect scoring.judge(comparisons, submission.thresholds).verdict is :fail
+}
+
+test "more metrics need more samples, and ten on each side are enough for any plan" {
+  expect refused_field(plan(1, 2)) == "metrics[0]" and refused_field(plan(1, 3)) is none
+  expect refused_field(plan(9, 5)) == "metrics[0]" and refused_field(plan(8, 5)) is none
+  expect refused_field(plan(200, 10, :either)) is none
+}
+
+test "a plan is refused if it has no weight, a repeated name or too many samples" {
+  var weightless = plan(1, 10), repeated = plan(2, 10)
+  weightless.metrics[0].weight = 0
+  repeated.metrics[1].name = "metric 0"
+  expect refused_field(weightless) == "metrics"
+  expect refused_field(repeated) == "metrics[1].name"
+  expect refused_field(plan(2, 250_001)) == "metrics" and refused_field(plan(2, 250_000)) is none
+}
