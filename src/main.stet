@@ -11,6 +11,7 @@ import server/private_rows
 import server/saved_state
 import ./access
 import ./accounts
+import ./analyses
 import ./state { database }
 import ./teams
 
@@ -21,6 +22,7 @@ claim never uses private_rows.read_as except [access.viewer_for, access.writer_f
 fn add_routes(edit router: http.Router<Text>) {
   accounts.add_routes(edit router)
   teams.add_routes(edit router)
+  analyses.add_routes(edit router)
   router.health("/healthz", () => true)
 }
 
@@ -36,7 +38,7 @@ fn main() {
 
   http_config = http.Config {
     max_body: 65_536,
-    logged_params: ["team", "member"],  // The log shows these for each write.
+    logged_params: ["team", "member", "id"],  // The log shows these for each write.
   }
 
   // Check the settings first, since opening the data may upgrade it, and that can't be undone.

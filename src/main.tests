@@ -90,11 +90,83 @@ test "a deleted account leaves its teams, and one that it was alone in is delete
   })
 }
 
+// Returns a metric whose baseline is 0 to 19, and whose canary is `shift` higher.
+fn metric(name: Str, weight: Int, shift: Int, critical: Bool = false) -> Text {
+  json.object()
+    .put("name", name)
+    .put("weight", weight)
+    .put("bad_direction", "increase")
+    .put("tolerance", 1)
+    .put("critical", critical)
+    .put("baseline", List.filled_by(20, i => i))
+    .put("canary", List.filled_by(20, i => i + shift))
+    .finish()
+}
+
+fn plan(metrics: [Text], release: Str = "v1") -> Text {
+  "\{\"release\":\"{release}\",\"metrics\":[{metrics.join(",")}]}"
+}
+
+// Memory regresses, and has a fifth of the weight.
+fn marginal_plan(release: Str = "v1") -> Text {
+  plan(
+    [metric("latency", 5, 0, critical: true), metric("memory", 2, 30), metric("cpu", 3, 3)],
+    release,
+  )
+}
+
+// Returns the new analysis's path.
+fn submit(client: TestClient, team: Str, body: Str) -> Text {
+  reply = client.post("{team}/analyses", body)
+  expect reply.status() == 202 and reply.text_at("status") == "pending"
+  "{team}/analyses/{reply.text_at("id")}"
+}
+
+test "a team's analyses are listed newest first, until they're deleted" with scenarios {
+  with_server(() => {
+    ann = sign_up("ann")
+    team = new_team(ann)
+    paths = ["v1", "v2", "v3"].map(release => submit(ann, team, marginal_plan(release)))
+    page = ann.get("{team}/analyses?limit=2")
+    expect page.int_at("analyses.size") == 2 and page.text_at("analyses.0.release") == "v3"
+    expect ann.get("{team}/analyses?from={page.text_at("next")}").text_at("analyses.0.release")
+      == "v1"
+
+    expect ann.delete(paths[0]).status() == 204
+    expect ann.get(paths[0]).status() == 404 and ann.get(paths[1]).text_at("release") == "v2"
+    expect ann.delete(team).status() == 204
+    expect stored_rows("analyses").is_empty() and stored_rows("uploads").is_empty()
+  })
+}
+
+test "a bad upload is refused with the field that's wrong" with scenarios {
+  with_server(() => {
+    ann = sign_up("ann")
+    team = new_team(ann)
+    for (good, bad, field) in [
+      (`"critical":true,`, "", "metrics[0].critical"),
+      (`"weight":2`, `"weight":-2`, "metrics[1].weight"),
+      (`"tolerance":1`, `"tolerance":-1`, "metrics[0].tolerance"),
+      (`"increase"`, `"up"`, "metrics[0].bad_direction"),
+      ("[30,", "[1e19,", "metrics[1].canary[0]"),
+      (`"cpu"`, `"memory"`, "metrics[2].name"),
+      (`"v1"`, `"v1","thresholds":{"alpha":0}`, "thresholds.alpha"),
+      (`"v1"`, `"v1","thresholds":{"pass_score":50}`, "thresholds"),
+    ] {
+      reply = ann.post("{team}/analyses", marginal_plan().replace(good, bad))
+      expect reply.status() == 400 and reply.text_at("field") == field
+    }
+
+    expect stored_rows("analyses").is_empty()
+  })
+}
+
 // Creates one customer, which is a team. The next two tests find each route by themselves.
 fn set_up_customer(name: Str) -> Customer {
   (founder, spare) = (sign_up(name), sign_up("{name}_spare"))
   team = new_team(founder, name)
   seat = add_member(founder, team, "{name}_spare")
+  _ = submit(founder, team, marginal_plan(name))
   Customer {
     people: [founder, log_in(name)],
     leavers: [(spare, founder.new_request("DELETE", seat, ""))],

@@ -1,4 +1,5 @@
 // From each metric's samples to a comparison, and from all of the comparisons to a verdict.
+import server/store
 import ./holm
 import ./rank_sum { Direction, Fraction, Probability, Sample, Samples, Tolerance }
 
@@ -61,6 +62,8 @@ pub type Report {
   claim every step in 1..@findings.size {
     @findings[step - 1].adjusted_p_value <= @findings[step].adjusted_p_value
   }
+
+pub Report is store.Row
 
 pub fn judge(comparisons: [Comparison], thresholds: Thresholds) -> Report {
   require comparisons.any(comparison => comparison.metric.weight > 0)

@@ -3,6 +3,8 @@
 import server/private_rows { Private }
 import server/saved_state { Tx }
 import server/store
+import ./analysis { Analysis }
+import ./submission { Upload }
 
 pub type TeamName = Text where 1 <= it.size <= 200
 pub data Team { name: TeamName, creator: Text, members: List<Text> }
@@ -20,6 +22,12 @@ pub TeamIndexes is store.Indexes<Text, Private<Team>> {
 // can only look inside one through access.stet.
 pub type State {
   pub teams: store.Table<Text, Private<Team>, store.InMemory, TeamIndexes> = store.Table(),
+
+  // By team and id.
+  pub analyses: store.Table<(Text, Text), Private<Analysis>> = store.Table(),
+
+  // The metrics that are still to be compared, by team, analysis and position in the plan.
+  pub uploads: store.Table<(Text, Text, Int), Private<Upload>> = store.Table(),
 }
 
 pub State is store.Tables
@@ -37,7 +45,7 @@ pub State is saved_state.Stored {
   // saved. A rule that has a message is a quota, and the client gets 409 and that text.
   fn rules(before: State, after: State, edit tx: Tx) {
     // A new table won't compile until it's listed here.
-    State { teams } = after
+    State { teams, analyses, uploads } = after
 
     only_members = teams.all_changes(before.teams, (id, old_team, _) => {
       if old_team is none {
@@ -49,9 +57,35 @@ pub State is saved_state.Stored {
 
     tx.guard_rule("only its members can change a team", only_members)
 
+    only_its_team = analyses.all_changes(
+      before.analyses,
+      ((team, _), _, _) => may_edit(before, tx, team),
+    ) and uploads.all_changes(before.uploads, ((team, _, _), _, _) => may_edit(before, tx, team))
+    tx.guard_rule("only its team can change an analysis", only_its_team)
+
     // A row's owner decides who can read it.
-    true_owner = teams.all_changes(before.teams, (id, _, row) => row is none or row?.owner == id)
-    tx.guard_rule("a team's row belongs to that team", true_owner)
+    true_owner = teams.all_changes(before.teams, (team, _, row) => is_owned_by(row, team))
+      and analyses.all_changes(before.analyses, ((team, _), _, row) => is_owned_by(row, team))
+      and uploads.all_changes(before.uploads, ((team, _, _), _, row) => is_owned_by(row, team))
+    tx.guard_rule("a row belongs to the team in its key", true_owner)
+
+    nothing_left = teams.all_changes(before.teams, (team, _, row) => {
+      row is not none or analyses.count_under(team) == 0
+    })
+      and analyses.all_changes(before.analyses, (key, _, row) => {
+        row is not none or uploads.count_under(key) == 0
+      })
+
+    tx.guard_rule("what's deleted leaves no rows behind", nothing_left)
+
+    tx.guard_rule(
+      "a team has at most 10,000 analyses",
+      analyses.all_changes(
+        before.analyses,
+        ((team, _), _, _) => analyses.count_under(team) <= 10_000,
+      ),
+      message: "The team has too many analyses. Delete some old ones.",
+    )
 
     tx.guard_rule(
       "a member has created at most 100 teams",
@@ -60,3 +94,7 @@ pub State is saved_state.Stored {
     )
   }
 }
+
+fn may_edit(state: State, tx: Tx, team: Str) -> Bool { state.is_member(tx.user_id, team) }
+
+fn is_owned_by<T>(row: Private<T>?, team: Str) -> Bool { row is none or row?.owner == team }

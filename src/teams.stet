@@ -54,9 +54,12 @@ fn delete(caller: SignedIn<Text>, request: Request, team: Str) -> Response {
 }
 
 fn erase(edit state: State, edit tx: Tx, viewer: Viewer) {
-  State { teams: _ } = state  // A new table won't compile until it's listed here.
+  // A new table won't compile until it's listed here.
+  State { teams: _, analyses: _, uploads: _ } = state
   tx.allow_when_full()
   state.teams.remove(viewer.team())
+  _ = state.analyses.remove_range(:under(viewer.team()))
+  _ = state.uploads.remove_range(:under(viewer.team()))
 }
 
 // An account's id can't be guessed, unlike its name, so a stranger can't put someone in a team.

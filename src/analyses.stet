@@ -1,0 +1,76 @@
+// The routes for a team's analyses.
+import json { Json }
+import server/http { Accepted, Reply, Request, Response, SignedIn }
+import server/private_rows { Private }
+import server/verbs { Verbs }
+import ./access
+import ./analysis { Analysis }
+import ./paging { Wanted }
+import ./state { database }
+import ./submission { Submission }
+import ./views { Overview }
+
+// This leaves room for the most samples that an upload may have, at their full precision.
+const upload_limits = http.Options { max_body: 32 << 20, cpu: 5s }
+
+pub fn add_routes(edit router: http.Router<Text>) {
+  router.with(upload_limits, group => group.write("POST /teams/:team/analyses", submit))
+  router.read("GET /teams/:team/analyses", list)
+  router.read("GET /teams/:team/analyses/:id", show)
+  router.write("DELETE /teams/:team/analyses/:id", delete)
+}
+
+fn submit(
+  caller: SignedIn<Text>,
+  request: Request,
+  team: Str,
+  body: http.Later<Submission>,
+) -> Response {
+  // Refuse an outsider before going to the trouble of parsing.
+  _ = access.viewer_for(database.state(), caller, team)
+  submission = body.read()
+  uploads = submission.uploads()
+
+  database.write(request, caller, (state, tx) => {
+    _ = access.viewer_for(state, caller, team)
+    id = tx.new_id()
+    analysis = Analysis(submission.release, tx.now, submission.thresholds, uploads.size)
+    state.analyses.insert((team, id), Private(team, analysis))
+    for position, upload in uploads {
+      state.uploads.insert((team, id, position), Private(team, upload))
+    }
+
+    Accepted(views.overview(id, analysis)).respond()
+  })
+}
+
+data AnalysesResponse { analyses: List<Overview>, next: Text? }
+AnalysesResponse is Json { writes_null = true }
+
+fn list(caller: SignedIn<Text>, request: Request, team: Str, wanted: Wanted) -> AnalysesResponse {
+  database.read(request, state => {
+    viewer = access.viewer_for(state, caller, team)
+    newest_first = state.analyses.all().under(team).reversed()
+    page = newest_first.page(wanted.from, wanted.limit, ((_, id), stored) => {
+      views.overview(id, viewer.open(stored))
+    })
+
+    AnalysesResponse { analyses: page.items, next: page.next }
+  })
+}
+
+fn show(caller: SignedIn<Text>, request: Request, team: Str, id: Str) -> Overview {
+  database.read(request, state => {
+    viewer = access.viewer_for(state, caller, team)
+    views.overview(id, viewer.open(state.analyses.get((team, id))))
+  })
+}
+
+fn delete(caller: SignedIn<Text>, request: Request, team: Str, id: Str) -> Response {
+  database.write(request, caller, (state, tx) => {
+    _ = access.writer_for(state, tx, team).open(state.analyses.get((team, id)))
+    state.analyses.remove((team, id))
+    _ = state.uploads.remove_range(:under((team, id)))
+    http.empty(204)
+  })
+}
