@@ -3,7 +3,7 @@
 import error
 import server/http
 import server/private_rows { Private, Reader }
-import server/saved_state { Tx }
+import server/saved_state { Operator, Tx }
 import ./state { State }
 
 // The right to read one team's rows.
@@ -26,6 +26,13 @@ pub fn writer_for(state: State, tx: Tx, team: Str) -> Viewer {
   }
 
   if not state.is_member(tx.user_id, team) { fail error.not_found() }
+  Viewer { reader: private_rows.read_as(team) }
+}
+
+// Only background work has the Operator, so a handler can't call this.
+pub fn scorer_for(_operator: Operator, team: Str) -> Viewer {
+  claim result.reader.owner == team
+
   Viewer { reader: private_rows.read_as(team) }
 }
 

@@ -1,14 +1,18 @@
 // The routes for a team's analyses.
+import error
 import json { Json }
 import server/http { Accepted, Reply, Request, Response, SignedIn }
+import server/jobs { Queue }
 import server/private_rows { Private }
 import server/verbs { Verbs }
 import ./access
 import ./analysis { Analysis }
 import ./paging { Wanted }
-import ./state { database }
+import ./state { database, AnalysisId, Scorings }
 import ./submission { Submission }
 import ./views { Overview }
+
+const max_pending = 50
 
 // This leaves room for the most samples that an upload may have, at their full precision.
 const upload_limits = http.Options { max_body: 32 << 20, cpu: 5s }
@@ -33,6 +37,10 @@ fn submit(
 
   database.write(request, caller, (state, tx) => {
     _ = access.viewer_for(state, caller, team)
+    if Scorings {}.count_for(tx, team) >= max_pending {
+      fail error.with_retry_after(error.new(429, "the team has too many analyses pending"), 5s)
+    }
+
     id = tx.new_id()
     analysis = Analysis(submission.release, tx.now, submission.thresholds, uploads.size)
     state.analyses.insert((team, id), Private(team, analysis))
@@ -40,6 +48,7 @@ fn submit(
       state.uploads.insert((team, id, position), Private(team, upload))
     }
 
+    Scorings {}.add(edit tx, team, AnalysisId { team, id })
     Accepted(views.overview(id, analysis)).respond()
   })
 }

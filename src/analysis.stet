@@ -28,3 +28,13 @@ pub fn Analysis.new(
 
   Analysis { release, submitted_at: now, thresholds, metric_count: count }
 }
+
+// Adds the next metric's comparison, and judges them all once the last is in.
+pub fn Analysis.record(edit self, comparison: Comparison) {
+  require @report is none
+  claim identical(@comparisons, old @comparisons + [comparison])
+  claim if @report is some(report) { identical(report, scoring.judge(@comparisons, @thresholds)) }
+
+  @comparisons.push(comparison)
+  if @comparisons.size == @metric_count { @report = scoring.judge(@comparisons, @thresholds) }
+}

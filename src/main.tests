@@ -3,7 +3,10 @@ import json
 import tasks
 import server/access_test { Customer }
 import server/request_search
-import server/scenarios { TestClient, anonymous, as_user, kill, start, stored_rows, wait }
+import server/scenarios {
+  Reply, TestClient, anonymous, as_user, becomes_true, checkpoint, kill, set_disk_fault, start,
+  stored_rows, wait,
+}
 
 fn with_server(scenario: fn()) { scenarios.run(main, scenario) }
 
@@ -158,6 +161,95 @@ test "a bad upload is refused with the field that's wrong" with scenarios {
     }
 
     expect stored_rows("analyses").is_empty()
+  })
+}
+
+// Waits for the analysis to finish, and returns it.
+fn finished(client: TestClient, path: Str) -> Reply {
+  expect becomes_true(10m, () => client.get(path).text_at("status") == "finished")
+  client.get(path)
+}
+
+test "an analysis is scored in the background, and its samples aren't kept" with scenarios {
+  with_server(() => {
+    ann = sign_up("ann")
+    team = new_team(ann)
+    (body, verdict, score) = each(
+      (plan([metric("latency", 1, 0, critical: true), metric("memory", 1, -30)]), "pass", "100.00"),
+      (marginal_plan(), "marginal", "80.00"),
+      (plan([metric("latency", 1, 0), metric("memory", 1, 30)]), "fail", "50.00"),
+      (plan([metric("errors", 1, 30, critical: true), metric("memory", 99, 0)]), "fail", "99.00"),
+      (marginal_plan().replace(`"v1"`, `"v1","thresholds":{"pass_score":80}`), "pass", "80.00"),
+    )
+
+    result = finished(ann, submit(ann, team, body))
+    expect result.text_at("verdict") == verdict and result.json_at("score") == score
+    expect stored_rows("uploads").is_empty()
+  })
+}
+
+// This runs many times, each with a different fault: a crash, a power loss, a full disk or a failed
+// sync, at each write and sync in turn.
+test "whatever fails, an accepted analysis gets its verdict, and a retry doesn't add another"
+    with scenarios {
+  set_time_limit(5m)
+  with_server(() => {
+    ann = sign_up("ann")
+    (team, retrying) = (new_team(ann), ann.with_header("idempotency-key", "k"))
+    first = simulate(() => {
+      reply = retrying.post("{team}/analyses", marginal_plan())
+      wait(1s)
+      reply
+    })
+
+    if first.end is :status(202) { _ = finished(ann, "{team}/analyses/{first.text_at("id")}") }
+    result = finished(ann, submit(retrying, team, marginal_plan()))
+    expect result.json_at("score") == "80.00" and result.int_at("metrics_compared") == 3
+    expect ann.get("{team}/analyses").int_at("analyses.size") == 1
+  })
+}
+
+fn long_plan(metrics: Int) -> Text {
+  plan(List.filled_by(metrics, i => metric("metric {i}", 1, 0)))
+}
+
+// A slow disk makes each metric take a while.
+test "one team's backlog doesn't hold up another team" with scenarios {
+  scenarios.run(main, settings: ["WORKERS=2"], () => {
+    (ann, bo) = (sign_up("ann"), sign_up("bo"))
+    (busy, quiet) = (new_team(ann), new_team(bo))
+    set_disk_fault(:slow(100ms))
+    _ = tasks.map_index(12, _ => submit(ann, busy, long_plan(20)))
+    _ = finished(bo, submit(bo, quiet, marginal_plan()))
+
+    // Bo waited only for the two that had already started.
+    expect ann.get("{busy}/analyses").body.count(`"finished"`) <= 2
+    expect becomes_true(10m, () => ann.get("{busy}/analyses").body.count(`"finished"`) == 12)
+  })
+}
+
+test "a team can't have more than 50 analyses pending" with scenarios {
+  with_server(() => {
+    ann = sign_up("ann")
+    (team, other) = (new_team(ann), new_team(ann))
+    set_disk_fault(:slow(100ms))
+    statuses = tasks.map_index(52, _ => ann.post("{team}/analyses", long_plan(20)).status())
+    expect statuses.count(status => status == 202) == 50 and statuses.has(429)
+    _ = submit(ann, other, marginal_plan())
+  })
+}
+
+test "an analysis or its team can be deleted while it's being scored" with scenarios {
+  with_server(() => {
+    ann = sign_up("ann")
+    (team, since) = (new_team(ann), checkpoint())
+    set_disk_fault(:slow(100ms))
+    path = submit(ann, team, long_plan(20))
+    wait(500ms)
+    expect ann.delete(each(path, team)).status() == 204
+    wait(1m)
+    expect stored_rows("analyses").is_empty() and stored_rows("uploads").is_empty()
+    expect not since.was_logged("fail")
   })
 }
 

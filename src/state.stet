@@ -1,5 +1,7 @@
 // The stored data, and the rules that it follows. Rows are kept in memory, and each change is
 // synced to a log on disk before its response is sent.
+import json { Json }
+import server/jobs
 import server/private_rows { Private }
 import server/saved_state { Tx }
 import server/store
@@ -34,12 +36,27 @@ pub State is store.Tables
 
 pub const database = saved_state.Database<State>.new()
 
+pub data AnalysisId { team: Text, id: Text }
+pub AnalysisId is Json { is_saved = true }
+
+// A job for each analysis that's still to be scored, whose owner is the team.
+pub data Scorings {}
+
+pub Scorings is jobs.Queue {
+  name = "scorings"
+  Value = AnalysisId
+}
+
+// The user that the workers' changes are made for. No account or key has this id.
+pub const scorer: Str = "scorer"
+
 pub fn State.is_member(self, member: Str, team: Str) -> Bool {
   @teams.all_with_key(it => it.member, member).from(team).through(team).count() > 0
 }
 
 pub State is saved_state.Stored {
   keeps_members = true
+  keeps_jobs = true
 
   // This runs after every change, whichever route or job made it. If a rule is broken, nothing is
   // saved. A rule that has a message is a quota, and the client gets 409 and that text.
@@ -62,6 +79,16 @@ pub State is saved_state.Stored {
       ((team, _), _, _) => may_edit(before, tx, team),
     ) and uploads.all_changes(before.uploads, ((team, _, _), _, _) => may_edit(before, tx, team))
     tx.guard_rule("only its team can change an analysis", only_its_team)
+
+    only_scoring = analyses.all_changes(before.analyses, (key, old_row, new_row) => {
+      is_edit = old_row is not none and new_row is not none
+      not is_edit or (tx.user_id == scorer and before.uploads.count_under(key) > 0)
+    })
+
+    tx.guard_rule(
+      "an analysis is edited only by scoring it, and never after its verdict",
+      only_scoring,
+    )
 
     // A row's owner decides who can read it.
     true_owner = teams.all_changes(before.teams, (team, _, row) => is_owned_by(row, team))
@@ -95,6 +122,8 @@ pub State is saved_state.Stored {
   }
 }
 
-fn may_edit(state: State, tx: Tx, team: Str) -> Bool { state.is_member(tx.user_id, team) }
+fn may_edit(state: State, tx: Tx, team: Str) -> Bool {
+  tx.user_id == scorer or state.is_member(tx.user_id, team)
+}
 
 fn is_owned_by<T>(row: Private<T>?, team: Str) -> Bool { row is none or row?.owner == team }

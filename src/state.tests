@@ -1,6 +1,6 @@
 // These tests break each rule in `State.rules` on purpose. The routes never do, so nothing else
 // would notice if a rule were weakened or removed.
-import ./rank_sum { Samples }
+import ./rank_sum { Sample, Samples }
 import ./scoring { Metric, Thresholds }
 
 const metric = Metric {
@@ -20,6 +20,13 @@ fn add_analysis(edit state: State, id: Str) {
   state.uploads.put(("red", id, 0), Private("red", upload))
 }
 
+fn finish(edit state: State, id: Str, canary: Sample) {
+  var analysis = new_analysis()
+  analysis.record(scoring.compare(metric, Samples { baseline: [1.0], canary: [canary] }))
+  state.analyses.put(("red", id), Private("red", analysis))
+  state.uploads.remove(("red", id, 0))
+}
+
 fn remove_analysis(edit state: State, id: Str) {
   state.analyses.remove(("red", id))
   state.uploads.remove(("red", id, 0))
@@ -30,11 +37,12 @@ fn put_team(edit state: State, id: Str, member: Str) {
 }
 
 // Returns whether the rules let `user_id` make this edit, starting from a State in which Ann is the
-// one member of the team "red", which has the pending analysis "first".
+// one member of the team "red", which has the pending analysis "first" and the finished one "done".
 fn is_allowed(user_id: Str, make_edit: fn(edit State)) -> Bool {
   var before = State {}
   put_team(edit before, "red", "ann")
-  add_analysis(edit before, "first")
+  for id in ["first", "done"] { add_analysis(edit before, id) }
+  finish(edit before, "done", 1.0)
   var after = copy before, tx = saved_state.fake_tx(user_id, Moment.epoch())
   make_edit(edit after)
   saved_state.run_rules(before, after, edit tx)
@@ -43,7 +51,7 @@ fn is_allowed(user_id: Str, make_edit: fn(edit State)) -> Bool {
 
 fn delete_red(edit state: State) {
   state.teams.remove("red")
-  remove_analysis(edit state, "first")
+  for id in ["first", "done"] { remove_analysis(edit state, id) }
 }
 
 test "only its members can change a team" {
@@ -63,6 +71,12 @@ test "only its team can change an analysis" {
   expect not is_allowed(outsider, state => state.uploads.remove(("red", "first", 0)))
 }
 
+test "an analysis is edited only by scoring it, and never after its verdict" {
+  expect is_allowed(scorer, state => finish(edit state, "first", 2.0))
+  expect not is_allowed("ann", state => finish(edit state, "first", 2.0))
+  expect not is_allowed(each(scorer, "ann"), state => finish(edit state, "done", 2.0))
+}
+
 test "what's deleted leaves no rows behind" {
   expect is_allowed("ann", delete_red)
   expect not is_allowed("ann", state => state.teams.remove("red"))
@@ -70,8 +84,8 @@ test "what's deleted leaves no rows behind" {
 }
 
 test "a team has at most 10,000 analyses" {
-  expect is_allowed("ann", state => for i in 1..10_000 { add_analysis(edit state, "{i}") })
-  expect not is_allowed("ann", state => for i in 1..10_001 { add_analysis(edit state, "{i}") })
+  expect is_allowed("ann", state => for i in 2..10_000 { add_analysis(edit state, "{i}") })
+  expect not is_allowed("ann", state => for i in 2..10_001 { add_analysis(edit state, "{i}") })
 }
 
 test "a row belongs to the team in its key" {

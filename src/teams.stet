@@ -2,12 +2,13 @@
 import error
 import json { Json }
 import server/http { Created, Reply, Request, Response, SignedIn }
+import server/jobs { Queue }
 import server/private_rows { Private }
 import server/saved_state { Tx }
 import server/verbs { Verbs }
 import ./access { Viewer }
 import ./paging { Wanted }
-import ./state { database, State, Team, TeamName }
+import ./state { database, Scorings, State, Team, TeamName }
 
 const max_members = 1000
 
@@ -60,6 +61,7 @@ fn erase(edit state: State, edit tx: Tx, viewer: Viewer) {
   state.teams.remove(viewer.team())
   _ = state.analyses.remove_range(:under(viewer.team()))
   _ = state.uploads.remove_range(:under(viewer.team()))
+  Scorings {}.remove_for(edit tx, viewer.team())
 }
 
 // An account's id can't be guessed, unlike its name, so a stranger can't put someone in a team.
