@@ -10,7 +10,7 @@ import ./analysis { Analysis }
 import ./paging { Wanted }
 import ./state { database, AnalysisId, Scorings }
 import ./submission { Submission }
-import ./views { Overview }
+import ./views { Details, Overview }
 
 const max_pending = 50
 
@@ -68,10 +68,10 @@ fn list(caller: SignedIn<Text>, request: Request, team: Str, wanted: Wanted) -> 
   })
 }
 
-fn show(caller: SignedIn<Text>, request: Request, team: Str, id: Str) -> Overview {
+fn show(caller: SignedIn<Text>, request: Request, team: Str, id: Str) -> Details {
   database.read(request, state => {
     viewer = access.viewer_for(state, caller, team)
-    views.overview(id, viewer.open(state.analyses.get((team, id))))
+    views.details(id, viewer.open(state.analyses.get((team, id))))
   })
 }
 

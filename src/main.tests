@@ -188,6 +188,37 @@ test "an analysis is scored in the background, and its samples aren't kept" with
   })
 }
 
+test "a finished analysis shows which metrics decided it, in Holm's order" with scenarios {
+  with_server(() => {
+    ann = sign_up("ann")
+    body = plan([
+      metric("latency", 90, 0, critical: true),
+      metric("errors", 1, 10, critical: true),
+      metric("memory", 2, 30),
+      metric("cpu", 7, 5),
+    ])
+
+    result = finished(ann, submit(ann, new_team(ann), body))
+    expect result.text_at("verdict") == "fail" and result.json_at("score") == "97.00"
+    expect result.json_at("vetoed_by") == `["errors"]`
+    expect result.json_at("failed_metrics") == `["memory","errors"]`
+    expect result.json_at("metrics.1.canary") == `{"count":20,"median":19.5}`
+
+    // The p-values were worked out separately, from the textbook's formula.
+    for at, (name, p_value, adjusted, passed) in [
+      ("memory", "0.000000033978", "0.000000135912", "false"),
+      ("errors", "0.000084312447", "0.000252937341", "false"),
+      ("cpu", "0.026462371451", "0.052924742902", "true"),
+      ("latency", "0.705913180547", "0.705913180547", "true"),
+    ] {
+      expect result.text_at("metrics.{at}.name") == name
+      expect result.json_at("metrics.{at}.p_value") == p_value
+      expect result.json_at("metrics.{at}.adjusted_p_value") == adjusted
+      expect result.json_at("metrics.{at}.passed") == passed
+    }
+  })
+}
+
 // This runs many times, each with a different fault: a crash, a power loss, a full disk or a failed
 // sync, at each write and sync in turn.
 test "whatever fails, an accepted analysis gets its verdict, and a retry doesn't add another"

@@ -1,8 +1,10 @@
 // What clients are told about an analysis. These types are apart from the stored ones, so that a
 // field added there isn't sent by accident.
+import format
 import json { Json }
 import ./analysis { Analysis }
-import ./scoring { Score, Thresholds, Verdict }
+import ./rank_sum { Direction, Probability }
+import ./scoring { Comparison, Finding, Metric, Score, Summary, Thresholds, Verdict, Weight }
 
 pub type Status = pending | finished
 
@@ -34,4 +36,65 @@ pub fn overview(id: Str, analysis: Analysis) -> Overview {
     verdict: analysis.report?.verdict,
     score: analysis.report?.score,
   }
+}
+
+// The last two are none until the analysis has finished, since they depend on every metric.
+pub data MetricView {
+  name: Text,
+  weight: Weight,
+  bad_direction: Direction,
+  tolerance: F64,
+  critical: Bool,
+  baseline: Summary,
+  canary: Summary,
+  p_value: Probability,
+  adjusted_p_value: Probability? = none,
+  passed: Bool? = none,
+}
+
+pub MetricView is Json { writes_null = true }
+
+fn compared(comparison: Comparison) -> MetricView {
+  Comparison { metric, baseline, canary, p_value } = comparison
+  Metric { name, weight, bad_direction, tolerance, critical } = metric
+  MetricView { name, weight, bad_direction, tolerance, critical, baseline, canary, p_value }
+}
+
+fn judged(finding: Finding) -> MetricView {
+  MetricView {
+    ..compared(finding.comparison),
+    adjusted_p_value: finding.adjusted_p_value,
+    passed: finding.passed,
+  }
+}
+
+// `failed_metrics` cost the release its points, and `vetoed_by` are the critical ones among them.
+pub data Details {
+  overview: format.Flat<Overview>,
+  vetoed_by: List<Text>,
+  failed_metrics: List<Text>,
+  metrics: List<MetricView>,
+}
+
+pub Details is Json
+
+// A finished analysis shows its metrics in Holm's order, and a pending one shows those that have
+// been compared, in the plan's.
+pub fn details(id: Str, analysis: Analysis) -> Details {
+  head = format.Flat(overview(id, analysis))
+  report = analysis.report else {
+    metrics = analysis.comparisons.map(compared)
+    return Details { overview: head, vetoed_by: [], failed_metrics: [], metrics }
+  }
+
+  Details {
+    overview: head,
+    vetoed_by: names(report.findings.filter(finding => finding.is_veto())),
+    failed_metrics: names(report.findings.filter(finding => not finding.passed)),
+    metrics: report.findings.map(judged),
+  }
+}
+
+fn names(findings: [Finding]) -> List<Text> {
+  findings.map(finding => finding.comparison.metric.name)
 }
