@@ -1,10 +1,11 @@
 // Who may see what. Handlers look inside rows only through a Viewer, and don't test the caller
 // themselves.
 import error
+import server/api_keys
 import server/http
 import server/private_rows { Private, Reader }
 import server/saved_state { Operator, Tx }
-import ./state { State }
+import ./state { database, State }
 
 // The right to read one team's rows.
 pub check Viewer { reader: Reader }
@@ -26,6 +27,25 @@ pub fn writer_for(state: State, tx: Tx, team: Str) -> Viewer {
   }
 
   if not state.is_member(tx.user_id, team) { fail error.not_found() }
+  Viewer { reader: private_rows.read_as(team) }
+}
+
+// The caller of a route that's open to pipelines as well as to members.
+pub check Client { id: Text, team_of_key: Text? }
+
+pub fn identify(caller: http.SignedIn<Text>) -> Client {
+  claim result.id == caller.id
+
+  Client { id: caller.id, team_of_key: api_keys.team_of(database.members(), caller) }
+}
+
+// Like `viewer_for`, but it also lets in the team's own keys.
+pub fn viewer_or_key(state: State, client: Client, team: Str) -> Viewer {
+  claim if succeeds {
+    result.reader.owner == team and (client.team_of_key == team or state.is_member(client.id, team))
+  }
+
+  if client.team_of_key != team and not state.is_member(client.id, team) { fail error.not_found() }
   Viewer { reader: private_rows.read_as(team) }
 }
 

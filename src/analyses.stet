@@ -18,9 +18,13 @@ const max_pending = 50
 const upload_limits = http.Options { max_body: 32 << 20, cpu: 5s }
 
 pub fn add_routes(edit router: http.Router<Text>) {
-  router.with(upload_limits, group => group.write("POST /teams/:team/analyses", submit))
-  router.read("GET /teams/:team/analyses", list)
-  router.read("GET /teams/:team/analyses/:id", show)
+  // These are for a team's pipelines, as well as its members.
+  router.with(http.Options { caller_kinds: ["_", "team_key"] }, open => {
+    open.with(upload_limits, group => group.write("POST /teams/:team/analyses", submit))
+    open.read("GET /teams/:team/analyses", list)
+    open.read("GET /teams/:team/analyses/:id", show)
+  })
+
   router.write("DELETE /teams/:team/analyses/:id", delete)
 }
 
@@ -30,13 +34,15 @@ fn submit(
   team: Str,
   body: http.Later<Submission>,
 ) -> Response {
+  client = access.identify(caller)
+
   // Refuse an outsider before going to the trouble of parsing.
-  _ = access.viewer_for(database.state(), caller, team)
+  _ = access.viewer_or_key(database.state(), client, team)
   submission = body.read()
   uploads = submission.uploads()
 
   database.write(request, caller, (state, tx) => {
-    _ = access.viewer_for(state, caller, team)
+    _ = access.viewer_or_key(state, client, team)
     if Scorings {}.count_for(tx, team) >= max_pending {
       fail error.with_retry_after(error.new(429, "the team has too many analyses pending"), 5s)
     }
@@ -57,8 +63,9 @@ data AnalysesResponse { analyses: List<Overview>, next: Text? }
 AnalysesResponse is Json { writes_null = true }
 
 fn list(caller: SignedIn<Text>, request: Request, team: Str, wanted: Wanted) -> AnalysesResponse {
+  client = access.identify(caller)
   database.read(request, state => {
-    viewer = access.viewer_for(state, caller, team)
+    viewer = access.viewer_or_key(state, client, team)
     newest_first = state.analyses.all().under(team).reversed()
     page = newest_first.page(wanted.from, wanted.limit, ((_, id), stored) => {
       views.overview(id, viewer.open(stored))
@@ -69,8 +76,9 @@ fn list(caller: SignedIn<Text>, request: Request, team: Str, wanted: Wanted) -> 
 }
 
 fn show(caller: SignedIn<Text>, request: Request, team: Str, id: Str) -> Details {
+  client = access.identify(caller)
   database.read(request, state => {
-    viewer = access.viewer_for(state, caller, team)
+    viewer = access.viewer_or_key(state, client, team)
     views.details(id, viewer.open(state.analyses.get((team, id))))
   })
 }

@@ -12,6 +12,7 @@ import server/saved_state
 import ./access
 import ./accounts
 import ./analyses
+import ./pipeline_keys
 import ./state { database }
 import ./teams
 import ./workers { Work }
@@ -21,12 +22,14 @@ import ./workers { Work }
 claim never uses private_rows.read_as except [
   access.viewer_for,
   access.writer_for,
+  access.viewer_or_key,
   access.scorer_for,
 ]
 
 fn add_routes(edit router: http.Router<Text>, worker_count: Int) {
   accounts.add_routes(edit router)
   teams.add_routes(edit router)
+  pipeline_keys.add_routes(edit router)
   analyses.add_routes(edit router)
   workers.start(edit router, worker_count)
   router.health("/healthz", () => true)

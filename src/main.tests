@@ -4,8 +4,8 @@ import tasks
 import server/access_test { Customer }
 import server/request_search
 import server/scenarios {
-  Reply, TestClient, anonymous, as_user, becomes_true, checkpoint, kill, set_disk_fault, start,
-  stored_rows, wait,
+  Reply, TestClient, anonymous, as_user, becomes_true, checkpoint, kill, move_clock, set_disk_fault,
+  start, stored_rows, wait,
 }
 
 fn with_server(scenario: fn()) { scenarios.run(main, scenario) }
@@ -284,15 +284,78 @@ test "an analysis or its team can be deleted while it's being scored" with scena
   })
 }
 
+// Returns a client who uses a new key of the team's, and that key's path.
+fn new_pipeline(by: TestClient, team: Str, name: Str = "pipeline") -> (TestClient, Text) {
+  reply = by.post("{team}/keys", json.object().put("label", name).finish())
+  (as_user(name).with_login(reply, token_at: "key"), "{team}/keys/{reply.text_at("id")}")
+}
+
+test "a key uploads samples and fetches verdicts for its team, and does nothing else"
+    with scenarios {
+  with_server(() => {
+    ann = sign_up("ann")
+    (team, other) = (new_team(ann), new_team(ann))
+    (pipeline, key) = new_pipeline(ann, team)
+    path = submit(pipeline, team, marginal_plan())
+    expect finished(pipeline, path).text_at("verdict") == "marginal"
+
+    expect pipeline.post("{other}/analyses", marginal_plan()).status() == 404
+    expect pipeline.get(submit(ann, other, marginal_plan())).status() == 404
+    expect [path, key, team].all(it => pipeline.delete(it).status() == 401)
+    expect pipeline.post("{team}/keys", `{"label":"spare"}`).status() == 401
+  })
+}
+
+test "a key ends when it's revoked, its creator leaves or its team is deleted" with scenarios {
+  with_server(() => {
+    (ann, bo) = (sign_up("ann"), sign_up("bo"))
+    team = new_team(ann)
+    seat = add_member(ann, team, "bo")
+    ((anns, _), (bos, key)) = (new_pipeline(ann, team, "anns"), new_pipeline(bo, team, "bos"))
+    (by, target) = each((ann, key), (ann, seat), (bo, Text("/me")), (ann, team))
+    expect by.delete(target).status() == 204
+    wait(10s)
+    expect bos.get("{team}/analyses").status() == 401
+    expect anns.get("{team}/analyses").status() == if target == team { 401 } else { 200 }
+  })
+}
+
+test "an old session needs the password to create a key or delete the account" with scenarios {
+  with_server(() => {
+    ann = sign_up("ann")
+    team = new_team(ann)
+    move_clock(1h)
+    expect ann.post("{team}/keys", `{"label":"ci"}`).status() == 403
+    expect ann.post("{team}/keys", `{"label":"ci","password":"ann password"}`).status() == 201
+    expect ann.delete("/me").status() == 403
+    expect ann.call("DELETE", "/me", `{"password":"ann password"}`).status() == 204
+  })
+}
+
 // Creates one customer, which is a team. The next two tests find each route by themselves.
 fn set_up_customer(name: Str) -> Customer {
   (founder, spare) = (sign_up(name), sign_up("{name}_spare"))
   team = new_team(founder, name)
   seat = add_member(founder, team, "{name}_spare")
-  _ = submit(founder, team, marginal_plan(name))
+  (pipeline, _) = new_pipeline(founder, team, "{name}_pipeline")
+  (old_pipeline, old_key) = new_pipeline(founder, team, "{name}_old_pipeline")
+
+  metrics = ["increase", "decrease", "either"].map(
+    bad => metric(bad, 1, 30).replace(`n":"increase"`, "n\":\"{bad}\"")
+  )
+  body = plan(metrics, name).replace(
+    `"metrics"`,
+    `"thresholds":{"alpha":0.01,"pass_score":90,"marginal_score":60},"metrics"`,
+  )
+  _ = finished(founder, submit(founder, team, body))
+
   Customer {
-    people: [founder, log_in(name)],
-    leavers: [(spare, founder.new_request("DELETE", seat, ""))],
+    people: [founder, log_in(name), pipeline],
+    refused: [(pipeline, "/teams/* except /teams/:team/analyses/*"), (pipeline, "DELETE /teams/*")],
+    leavers: [
+      (spare, founder.new_request("DELETE", seat, "")),
+      (old_pipeline, founder.new_request("DELETE", old_key, "")),
+    ],
   }
 }
 

@@ -1,6 +1,7 @@
 // The stored data, and the rules that it follows. Rows are kept in memory, and each change is
 // synced to a log on disk before its response is sent.
 import json { Json }
+import server/api_keys
 import server/jobs
 import server/private_rows { Private }
 import server/saved_state { Tx }
@@ -123,7 +124,9 @@ pub State is saved_state.Stored {
 }
 
 fn may_edit(state: State, tx: Tx, team: Str) -> Bool {
-  tx.user_id == scorer or state.is_member(tx.user_id, team)
+  tx.user_id == scorer
+    or state.is_member(tx.user_id, team)
+    or api_keys.list(tx.members, :team(team)).any(key => tx.user_id == "key:{key.id}")
 }
 
 fn is_owned_by<T>(row: Private<T>?, team: Str) -> Bool { row is none or row?.owner == team }

@@ -1,6 +1,7 @@
 // The routes for teams and their members.
 import error
 import json { Json }
+import server/api_keys
 import server/http { Created, Reply, Request, Response, SignedIn }
 import server/jobs { Queue }
 import server/private_rows { Private }
@@ -8,6 +9,7 @@ import server/saved_state { Tx }
 import server/verbs { Verbs }
 import ./access { Viewer }
 import ./paging { Wanted }
+import ./pipeline_keys
 import ./state { database, Scorings, State, Team, TeamName }
 
 const max_members = 1000
@@ -62,6 +64,7 @@ fn erase(edit state: State, edit tx: Tx, viewer: Viewer) {
   _ = state.analyses.remove_range(:under(viewer.team()))
   _ = state.uploads.remove_range(:under(viewer.team()))
   Scorings {}.remove_for(edit tx, viewer.team())
+  api_keys.revoke_team_keys(edit tx, viewer.team())
 }
 
 // An account's id can't be guessed, unlike its name, so a stranger can't put someone in a team.
@@ -111,6 +114,7 @@ fn dismiss(edit state: State, edit tx: Tx, viewer: Viewer, member: Str) {
   var row = viewer.open(state.teams.get(viewer.team()))
   row.members.retain(id => id != member)
   state.teams.put(viewer.team(), Private(viewer.team(), row))
+  pipeline_keys.revoke_made_by(edit tx, viewer, member)
   tx.withhold_stored_responses(member)
   tx.allow_when_full()
 }
