@@ -7,6 +7,7 @@ import server/private_rows { Private }
 import server/verbs { Verbs }
 import ./access
 import ./analysis { Analysis }
+import ./live
 import ./paging { Wanted }
 import ./state { database, AnalysisId, Scorings }
 import ./submission { Submission }
@@ -23,6 +24,7 @@ pub fn add_routes(edit router: http.Router<Text>) {
     open.with(upload_limits, group => group.write("POST /teams/:team/analyses", submit))
     open.read("GET /teams/:team/analyses", list)
     open.read("GET /teams/:team/analyses/:id", show)
+    open.stream("GET /teams/:team/analyses/:id/events", live.watch)
   })
 
   router.write("DELETE /teams/:team/analyses/:id", delete)

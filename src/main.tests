@@ -332,6 +332,61 @@ test "an old session needs the password to create a key or delete the account" w
   })
 }
 
+test "a watcher sees each metric as it's compared, and then the verdict" with scenarios {
+  with_server(() => {
+    ann = sign_up("ann")
+    team = new_team(ann)
+    watcher = each(ann, new_pipeline(ann, team).0)
+    set_disk_fault(:slow(1s))
+    path = submit(ann, team, marginal_plan())
+    live = watcher.stream("{path}/events")
+
+    expect live.next(5s).text_at("name") == "latency"
+    so_far = ann.get(path)
+    expect so_far.json_at("verdict") == "null" and so_far.int_at("metrics.size") == 1
+    expect so_far.json_at("metrics.0.passed") == "null"
+
+    expect live.next(5s).text_at("name") == "memory"
+    expect live.next(5s).text_at("name") == "cpu"
+    expect live.next(5s).body == ann.get(path).body
+    _ = live.wait_for_close(1s)
+  })
+}
+
+test "a watcher can resume after any event, and is refused after the last" with scenarios {
+  with_server(() => {
+    ann = sign_up("ann")
+    path = submit(ann, new_team(ann), marginal_plan())
+    _ = finished(ann, path)
+
+    live = ann.with_header("last-event-id", "2").stream("{path}/events")
+    (last_metric, verdict) = (live.next(1s), live.next(1s))
+    expect last_metric.text_at("name") == "cpu" and verdict.text_at("verdict") == "marginal"
+    expect verdict.header("id") == "4" and verdict.header("event") == "verdict"
+    _ = live.wait_for_close(1s)
+
+    expect ann.with_header("last-event-id", "4").get("{path}/events").status() == 410
+    expect ann.with_header("last-event-id", each("-1", "x")).get("{path}/events").status() == 400
+  })
+}
+
+test "a watcher is cut off before the verdict if they leave the team" with scenarios {
+  with_server(() => {
+    (ann, bo) = (sign_up("ann"), sign_up("bo"))
+    team = new_team(ann)
+    seat = add_member(ann, team, "bo")
+    watcher = each(bo, new_pipeline(bo, team).0)
+    set_disk_fault(:slow(1s))
+    path = submit(ann, team, long_plan(20))
+    live = watcher.stream("{path}/events")
+    expect ann.delete(seat).status() == 204
+    expect live.read_for(1m).size <= 2
+    _ = live.wait_for_close(1s)
+    expect ann.get(path).text_at("status") == "pending"
+    _ = finished(ann, path)
+  })
+}
+
 // Creates one customer, which is a team. The next two tests find each route by themselves.
 fn set_up_customer(name: Str) -> Customer {
   (founder, spare) = (sign_up(name), sign_up("{name}_spare"))
