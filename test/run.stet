@@ -1,14 +1,21 @@
-// A check of the built server, for what a simulation can't show: real sockets and files. It runs in
-// an empty folder, with the program's path in PROGRAM, a free port in PORT, and its address in URL.
+// A check of the built server, for what a simulation can't show: real sockets and files, and
+// the largest uploads. It runs in an empty folder, with the program's path in PROGRAM, a free port
+// in PORT, and its address in URL.
 import exec
 import json { Json }
+import random
 import settings
+import tasks
 import unix
 import web
 
 data Login is Json { name: Text, password: Text }
 data Joined is Json { token: Text }
 data Created is Json { id: Text }
+data Key is Json { key: Text }
+data Result is Json { verdict: Text?, vetoed_by: List<Text> }
+
+const max_samples = 1_000_000
 
 // Starts the server, and waits until it says that it's ready.
 fn start() -> exec.Child {
@@ -19,14 +26,60 @@ fn start() -> exec.Child {
   server
 }
 
+fn samples(edit rng: random.Rng, count: Int, shift: F64) -> List<F64> {
+  List.filled_by(count, _ => rng.float() + shift)
+}
+
+// Returns a plan with as many samples as are allowed. Only its first metric regresses.
+fn largest_plan(metric_count: Int) -> Text {
+  var rng = random.new(1)
+  per_side = max_samples / metric_count / 2
+  metrics = List.filled_by(metric_count, at => {
+    json.object()
+      .put("name", "metric {at}")
+      .put("weight", 1)
+      .put("bad_direction", "either")
+      .put("tolerance", 0.05)
+      .put("critical", true)
+      .put("baseline", samples(edit rng, per_side, 0.0))
+      .put("canary", samples(edit rng, per_side, if at == 0 { 0.2 } else { 0.0 }))
+      .finish()
+  })
+
+  "\{\"release\":\"v1\",\"metrics\":[{metrics.join(",")}]}"
+}
+
+fn wait_for_verdict(api: web.Client, team: Str, id: Str) -> Result {
+  for _ in 0..600 {
+    result = api.get_json<Result>("/teams/{team}/analyses/{id}")
+    if result.verdict is not none { return result }
+    _ = tasks.sleep(100ms)
+  }
+
+  panic("there's no verdict after a minute")
+}
+
 fn main() {
   url = settings.url("URL") else panic("URL isn't set")
-  var api = web.Client { site: web.site(url) }
-  server = start()
+  var api = web.Client { site: web.site(url) }, server = start()
   login = Login { name: "ann", password: "a long password" }
   token = api.post_json<Joined>("/join", json.encode(login)).token
   api.auth = web.bearer_from_secret(copy token, url)
-  _ = api.post_json<Created>("/teams", `{"name":"Checkout"}`)
+  team = api.post_json<Created>("/teams", `{"name":"Checkout"}`).id
+  key = api.post_json<Key>("/teams/{team}/keys", `{"label":"pipeline"}`).key
+  api.auth = web.bearer_from_secret(copy key, url)
+
+  for metric_count in [1, 200] {
+    id = api.post_json<Created>("/teams/{team}/analyses", largest_plan(metric_count)).id
+
+    // Scoring has hardly begun, so this shows that the job is really on the disk.
+    _ = exec.stop(server, :kill, 0s)
+    server = start()
+    result = wait_for_verdict(api, team, id)
+    if result.verdict != "fail" or result.vetoed_by != ["metric 0"] {
+      panic("the verdict is wrong")
+    }
+  }
 
   // On Windows, :term is a kill.
   stopped = exec.stop(server, :term, 10s)
