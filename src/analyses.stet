@@ -40,8 +40,10 @@ fn submit(
 
   // Refuse an outsider before going to the trouble of parsing.
   _ = access.viewer_or_key(database.state(), client, team)
-  submission = body.read()
-  uploads = submission.uploads()
+  (release, thresholds, uploads) = request.compute(() => {
+    submission = body.read()
+    (submission.release, submission.thresholds, submission.uploads())
+  })
 
   database.write(request, caller, (state, tx) => {
     _ = access.viewer_or_key(state, client, team)
@@ -50,7 +52,7 @@ fn submit(
     }
 
     id = tx.new_id()
-    analysis = Analysis(submission.release, tx.now, submission.thresholds, uploads.size)
+    analysis = Analysis(release, tx.now, thresholds, uploads.size)
     state.analyses.insert((team, id), Private(team, analysis))
     for position, upload in uploads {
       state.uploads.insert((team, id, position), Private(team, upload))
