@@ -15,3 +15,29 @@ SPEC.md leaves these open. Each has the answer that the program goes by until th
 5. An analysis that was accepted gets its verdict, even after a crash, and that verdict never changes.
 6. Nobody outside a team sees or changes its analyses.
 7. One team's backlog doesn't hold up another team's analysis.
+
+## Other rules
+**The test**
+- It's one-sided, with the baseline moved by the tolerance in the bad direction. For `either`, the smaller of the two p-values is doubled.
+- A p-value comes from the normal approximation, corrected for ties and continuity. Where samples are few or mostly tied it may be higher than a statistics package's, since it allows for skew and is never under the chance of the very split that was seen.
+- Samples and tolerances lie within ±1e18. They're compared as decimals, exactly as written up to 15 significant digits, and digits past the 18th decimal place are dropped.
+- P-values are rounded to 12 places before they're adjusted. `alpha` is from 0.000001 to 0.5.
+- "The order the metrics were tested" is Holm's: smallest p-value first, with ties in the plan's order. A finished analysis lists its metrics that way. Live events come in the plan's order, and have no adjusted p-value yet.
+- A weight is from 0 to 1,000,000, with up to four decimal places, and some metric has to have one above 0. A critical metric with no weight still vetoes.
+- A plan's metrics have different names. At the default `alpha`, ten samples on each side are always enough.
+
+**Analyses**
+- A metric's samples are deleted once it's compared. Its counts and medians are kept.
+- Scoring that's interrupted stays `pending`, and is tried again until it finishes.
+- A stream that resumes after the verdict gets 410.
+
+**Teams**
+- Anyone may sign up and create a team. Someone else's team or analysis gets 404.
+- The last member can't leave, but can delete the team. Deleting an account deletes the teams that it was alone in.
+- When a member leaves a team or deletes their account, the keys that they created for it are revoked.
+- Ten minutes after logging in, creating a key or deleting the account needs the `password` too.
+
+**Limits**
+- An upload has at most 200 metrics, 1,000,000 samples and 32 MiB. A name has at most 200 bytes.
+- A team has at most 50 analyses pending (429), and 10,000 in all, 1,000 members and 100 keys (409). Nothing is deleted to make room but revoked keys.
+- At most 100 teams that one account created can exist at a time (409).
