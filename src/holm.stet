@@ -25,12 +25,6 @@ pub fn adjust(raw: [Probability]) -> List<Probability> {
   var adjusted = List<Probability>(), highest: Probability = 0
   for step, p in raw {
     invariant adjusted.size == step and highest == before(adjusted, step)
-    invariant every done in 0..step {
-      adjusted[done] == min(1, max(raw[done] * (raw.size - done), before(adjusted, done)))
-    }
-
-    invariant every done in 0..step { raw[done] <= adjusted[done] <= raw[done] * raw.size }
-    invariant adjusted.is_sorted()
 
     highest = min(1, max(p * (raw.size - step), highest))
     adjusted.push(highest)

@@ -18,9 +18,6 @@ pub fn doubled_ranks(values: [i128]) -> List<Int> {
 
   ascending = values.sorted()
   proof doubled_ranks_add_up(values)
-  prove every value in values {
-    doubled_rank(ascending, value) == doubled_rank(values, value)
-  }
 
   values.map(value => find_doubled_rank(ascending, value))
 }

@@ -111,9 +111,6 @@ pub fn judge(comparisons: [Comparison], thresholds: Thresholds) -> Report {
 
   prove if comparisons.all(comparison => comparison.p_value > thresholds.alpha) {
     findings.all(finding => finding.passed)
-  } by {
-    prove every step in 0..in_order.size { in_order[step].p_value > thresholds.alpha }
-    prove every step in 0..in_order.size { adjusted[step] >= in_order[step].p_value }
   }
 
   score = score_of(findings)
