@@ -22,14 +22,14 @@ SPEC.md leaves these open. Each has the answer that the program goes by until th
 - A p-value comes from the normal approximation, corrected for ties and continuity. Where samples are few or mostly tied it may be higher than a statistics package's, since it allows for skew and is never under the chance of the very split that was seen.
 - Samples and tolerances lie within ±1e18. They're compared as decimals, exactly as written up to 15 significant digits, and digits past the 18th decimal place are dropped.
 - P-values are rounded to 12 places before they're adjusted. `alpha` is from 0.000001 to 0.5.
-- "The order the metrics were tested" is Holm's: smallest p-value first, with ties in the plan's order. A finished analysis lists its metrics that way. Live events come in the plan's order, and have no adjusted p-value yet.
+- "The order the metrics were tested" is Holm's: smallest p-value first, with ties in the plan's order. A finished analysis lists its metrics that way. A pending one lists those compared so far in the plan's order, with no adjusted p-value yet.
 - A weight is from 0 to 1,000,000, with up to four decimal places, and some metric has to have one above 0. A critical metric with no weight still vetoes.
 - A plan's metrics have different names. At the default `alpha`, ten samples on each side are always enough.
 
 **Analyses**
 - A metric's samples are deleted once it's compared. Its counts and medians are kept.
 - Scoring that's interrupted stays `pending`, and is tried again until it finishes.
-- A stream that resumes after the verdict gets 410.
+- Metrics that are compared in quick succession may share one live event. The stream stays open after the verdict, until the watcher closes it or loses access.
 
 **Teams**
 - Anyone may sign up and create a team. Someone else's team or analysis gets 404.

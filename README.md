@@ -28,7 +28,7 @@ id=$(post /teams/$team/analyses $key '{
   ]
 }' | field id)
 
-curl -sN 127.0.0.1:8080/teams/$team/analyses/$id/events -H "Authorization: Bearer $token"
+curl -sN --max-time 1 127.0.0.1:8080/teams/$team/analyses/$id/events -H "Authorization: Bearer $token"
 curl -s 127.0.0.1:8080/teams/$team/analyses/$id -H "Authorization: Bearer $key"
 ```
 
@@ -46,7 +46,7 @@ That scores 97, and fails with `"vetoed_by": ["error_rate"]`.
 | `POST /teams/:team/analyses` \* | Upload an analysis, and get 202. With an `Idempotency-Key` header, a retry is safe |
 | `GET /teams/:team/analyses` \* | List them, newest first |
 | `GET …/analyses/:id` \* | Its `status` (`pending` or `finished`), `verdict`, `score`, `vetoed_by`, `failed_metrics` and `metrics` |
-| `GET …/analyses/:id/events` \* | Server-sent events: a `metric` for each as it's compared, then the `verdict`. `Last-Event-ID` resumes |
+| `GET …/analyses/:id/events` \* | A server-sent event, `changed`, at once and as metrics are compared. Read the analysis after each, until it's `finished` |
 | `DELETE …/analyses/:id` | Delete it |
 | `GET /healthz` | Say that the server is up |
 
@@ -68,7 +68,7 @@ Only a team and the workers can change its analyses, a finished analysis is neve
 ## What's only tested
 - The p-values themselves, against published examples and the textbook's formula, and the rate of false alarms when the canary is the same as the baseline.
 - That a plan is accepted only if a canary that's worse in every sample would fail it.
-- That the uploaded plan and samples reach the scoring unchanged, and that replies and events show what was judged.
+- That the uploaded plan and samples reach the scoring unchanged, and that replies show what was judged.
 - That an accepted analysis gets its verdict through crashes, power failures and a full disk.
 - That teams take turns on the workers, and that no route lets one team see or change another's data.
 - The largest uploads, on the built server. A million samples are scored in about a second.

@@ -341,32 +341,35 @@ test "a watcher sees each metric as it's compared, and then the verdict" with sc
     path = submit(ann, team, marginal_plan())
     live = watcher.stream("{path}/events")
 
-    expect live.next(5s).text_at("name") == "latency"
-    so_far = ann.get(path)
-    expect so_far.json_at("verdict") == "null" and so_far.int_at("metrics.size") == 1
-    expect so_far.json_at("metrics.0.passed") == "null"
+    for compared in 0..3 {
+      expect live.next(5s).header("event") == "changed"
+      so_far = watcher.get(path)
+      expect so_far.json_at("verdict") == "null" and so_far.int_at("metrics.size") == compared
+      if compared > 0 {
+        expect so_far.text_at("metrics.0.name") == "latency"
+        expect so_far.json_at("metrics.0.passed") == "null"
+      }
+    }
 
-    expect live.next(5s).text_at("name") == "memory"
-    expect live.next(5s).text_at("name") == "cpu"
-    expect live.next(5s).body == ann.get(path).body
-    _ = live.wait_for_close(1s)
+    expect live.next(5s).header("event") == "changed"
+    expect watcher.get(path).text_at("verdict") == "marginal"
+    expect live.read_for(1m).is_empty()
   })
 }
 
-test "a watcher can resume after any event, and is refused after the last" with scenarios {
+test "a watcher who comes after the verdict is told at once, and an outsider is refused"
+    with scenarios {
   with_server(() => {
     ann = sign_up("ann")
-    path = submit(ann, new_team(ann), marginal_plan())
+    team = new_team(ann)
+    path = submit(ann, team, marginal_plan())
     _ = finished(ann, path)
+    expect ann.stream("{path}/events").next(1s).header("event") == "changed"
+    expect ann.get("{team}/analyses/unknown/events").status() == 404
 
-    live = ann.with_header("last-event-id", "2").stream("{path}/events")
-    (last_metric, verdict) = (live.next(1s), live.next(1s))
-    expect last_metric.text_at("name") == "cpu" and verdict.text_at("verdict") == "marginal"
-    expect verdict.header("id") == "4" and verdict.header("event") == "verdict"
-    _ = live.wait_for_close(1s)
-
-    expect ann.with_header("last-event-id", "4").get("{path}/events").status() == 410
-    expect ann.with_header("last-event-id", each("-1", "x")).get("{path}/events").status() == 400
+    // An event holds no data, so the access test couldn't tell if an outsider were sent one.
+    bo = sign_up("bo")
+    expect each(bo, new_pipeline(bo, new_team(bo)).0).get("{path}/events").status() == 404
   })
 }
 

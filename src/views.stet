@@ -54,7 +54,7 @@ pub data MetricView {
 
 pub MetricView is Json { writes_null = true }
 
-pub fn compared(comparison: Comparison) -> MetricView {
+fn compared(comparison: Comparison) -> MetricView {
   Comparison { metric, baseline, canary, p_value } = comparison
   Metric { name, weight, bad_direction, tolerance, critical } = metric
   MetricView { name, weight, bad_direction, tolerance, critical, baseline, canary, p_value }
