@@ -28,14 +28,16 @@ pub fn p_value(samples: Samples, bad: Direction, tolerance: Tolerance) -> Probab
   })
 }
 
-// Returns the p-value that this many samples would give if no two were tied, and every one of the
-// canary's were worse than all of the baseline's by more than the tolerance.
+// Returns the p-value that this many samples would give if every one of the canary's were worse
+// than all of the baseline's by more than the tolerance.
 pub fn p_value_of_worst_canary(samples: Samples, bad: Direction) -> Probability {
-  (m, n) = (F64(samples.baseline.size), F64(samples.canary.size))
-  estimate = normal_tail(z_score(excess: m * n, variance: m * n * (m + n + 1.0) / 3.0))
-  chance = (ln_factorial(m) + ln_factorial(n) - ln_factorial(m + n)).exp()
   sides = if bad is :either { 2.0 } else { 1.0 }
-  to_probability(sides * max(estimate, chance))
+  to_probability(sides * p_of_no_overlap(samples.canary.size, samples.baseline.size))
+}
+
+// Of all the ways to split the pooled samples, just one gives a side all of the highest.
+fn p_of_no_overlap(high_count: Int, low_count: Int) -> F64 {
+  (ln_factorial(high_count) + ln_factorial(low_count) - ln_factorial(high_count + low_count)).exp()
 }
 
 // Returns the number as it was written, in units of 1e-18, and drops any smaller digits. Adding a
@@ -51,6 +53,8 @@ fn fixed_point(number: Sample) -> i128 {
 // Returns the one-sided p-value for "`high` tends to exceed `low` by more than `margin`". Both
 // lists are in ascending order.
 fn p_of_exceeding(high: [i128], low: [i128], margin: i128) -> F64 {
+  if high[0] > low[low.size - 1] + margin { return p_of_no_overlap(high.size, low.size) }
+
   pool = high + low.map(value => value + margin)
   deviations = ranks.doubled_ranks(pool).map(rank => F64(rank - (pool.size + 1)))
   if deviations.all(deviation => deviation == 0.0) { return 1.0 }  // Every sample is the same.
@@ -62,7 +66,9 @@ fn p_of_exceeding(high: [i128], low: [i128], margin: i128) -> F64 {
   variance = spread * deviations.sum(deviation => deviation.powi(2))
   lean = if m == n { 0.0 } else { (n - m) / (total - 2.0) }
   skewness = lean * spread * deviations.sum(deviation => deviation.powi(3)) / variance.pow(1.5)
-  z = z_score(excess: deviations[..high.size].sum(), variance: variance)
+
+  // The continuity correction is half of a rank, which is 1 in doubled ranks.
+  z = (deviations[..high.size].sum() - 1.0) / variance.sqrt()
 
   // Where most samples tie, as error counts do at 0, the normal curve alone gives p-values that are
   // far too low. So allow for the skew, and for the chance of the very split that was seen, which
@@ -70,10 +76,6 @@ fn p_of_exceeding(high: [i128], low: [i128], margin: i128) -> F64 {
   chance = (ln_orderings(high) + ln_orderings(low) - ln_orderings(pool.sorted())).exp()
   max(normal_tail(allow_for_skew(z, skewness)), chance)
 }
-
-// `excess` is how far a sum of doubled ranks is above its mean. The continuity correction is half
-// of a rank, which is 1 here.
-fn z_score(excess: F64, variance: F64) -> F64 { (excess - 1.0) / variance.sqrt() }
 
 // Lowers z if the upper tail is the long one. This is Wilson and Hilferty's transformation,
 // arranged so that it doesn't divide by the skewness.
@@ -88,10 +90,10 @@ fn normal_tail(z: F64) -> F64 { (z / 2.0.sqrt()).erfc() / 2.0 }
 // Returns the logarithm of the number of different orders in which these values could come.
 fn ln_orderings(ascending: [i128]) -> F64 {
   ties = ascending.chunks_by(value => value)
-  ln_factorial(F64(ascending.size)) - ties.sum(tie => ln_factorial(F64(tie.size)))
+  ln_factorial(ascending.size) - ties.sum(tie => ln_factorial(tie.size))
 }
 
-fn ln_factorial(n: F64) -> F64 { (n + 1.0).ln_gamma() }
+fn ln_factorial(n: Int) -> F64 { F64(n + 1).ln_gamma() }
 
 // Twice a one-sided p-value can be over 1, and the two-sided one is then 1.
 fn to_probability(p: F64) -> Probability {

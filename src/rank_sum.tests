@@ -64,6 +64,7 @@ fn plain_p(high: [Int], low: [Int]) -> F64 {
     cubes += F64(tied) * (F64(balance) / 2.0).powi(3)
   }
 
+  if u == m * n { return chance }  // No other split is as extreme.
   variance = m * n / 12.0 * (total + 1.0 - tie_term / (total * (total - 1.0)))
   var z = (u - m * n / 2.0 - 0.5) / variance.sqrt()
   skew = cubes * m * n * (n - m) / (total * (total - 1.0) * (total - 2.0)) / variance.pow(1.5)
@@ -110,6 +111,12 @@ test "the worst canary's p-value is that of two sides that don't overlap" {
 test "ties don't hide a canary that's worse in every sample" (baseline: Side, canary: Side) {
   samples = samples_of(from_tenths(baseline), from_tenths(canary).map(sample => sample + 10.0))
   expect p_value(samples, :increase, 1.0) <= p_value_of_worst_canary(samples, :increase)
+}
+
+test "nor do they where allowing for skew would raise the p-value" {
+  samples = samples_of([1.0, -1.0, -4.0, -4.0, -3.0, 0.0, -2.0], [10.0, 11.0])
+  expect p_value(samples, :increase, 0.0) == 0.027777777778  // That's 1 split of 36.
+  expect p_value_of_worst_canary(samples, :increase) == 0.027777777778
 }
 
 test "nor do they when one side is small, and all but a few samples of each side are the same" {

@@ -29,7 +29,7 @@ test "if a plan is accepted, one critical metric that's worse in every sample fa
 
 test "more metrics need more samples, and ten on each side are enough for any plan" {
   expect refused_field(plan(1, 2)) == "metrics[0]" and refused_field(plan(1, 3)) is none
-  expect refused_field(plan(9, 5)) == "metrics[0]" and refused_field(plan(8, 5)) is none
+  expect refused_field(plan(13, 5)) == "metrics[0]" and refused_field(plan(12, 5)) is none
   expect refused_field(plan(200, 10, :either)) is none
 }
 
