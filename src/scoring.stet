@@ -27,6 +27,9 @@ pub data Comparison { metric: Metric, baseline: Summary, canary: Summary, p_valu
 
 pub fn compare(metric: Metric, samples: Samples) -> Comparison {
   claim identical(result.metric, metric)
+  claim result.p_value == rank_sum.p_value(samples, metric.bad_direction, metric.tolerance)
+  claim identical(result.baseline, summarize(samples.baseline))
+  claim identical(result.canary, summarize(samples.canary))
 
   Comparison {
     metric,
@@ -38,6 +41,7 @@ pub fn compare(metric: Metric, samples: Samples) -> Comparison {
 
 fn summarize(samples: [Sample]) -> Summary {
   require not samples.is_empty()
+  claim result.count == samples.size
 
   ascending = samples.sorted_by(sample => sample)
   count = samples.size

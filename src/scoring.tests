@@ -53,6 +53,33 @@ test "a summary has the count and the median" {
   expect summarize([9.0, 1.0, 4.0, 2.0]) == Summary { count: 4, median: 3.0 }
 }
 
+test "each side has its own summary" {
+  comparison = compare(metric("m", 1), Samples { baseline: [9.0, 1.0, 4.0], canary: [7.0, 8.0] })
+  expect comparison.baseline == Summary { count: 3, median: 4.0 }
+  expect comparison.canary == Summary { count: 2, median: 7.5 }
+}
+
+test "a critical success rate that moves fails a release only in its bad direction" {
+  (bad_direction, tolerance, canary_rate, verdict) = each(
+    (Direction.decrease, 0.01, 0.2, Verdict.fail),
+    (Direction.decrease, 0.01, 1.0, Verdict.pass),
+    (Direction.decrease, 0.7, 0.2, Verdict.pass),
+    (Direction.increase, 0.01, 0.2, Verdict.pass),
+    (Direction.increase, 0.01, 1.0, Verdict.fail),
+    (Direction.either, 0.01, 0.2, Verdict.fail),
+    (Direction.either, 0.01, 1.0, Verdict.fail),
+    (Direction.either, 0.1, 1.0, Verdict.pass),
+  )
+
+  successes = Metric { name: "successes", weight: 1, bad_direction, tolerance, critical: true }
+  samples = Samples {
+    baseline: List.filled(10, Sample(0.9)),
+    canary: List.filled(10, Sample(canary_rate)),
+  }
+
+  expect judge([compare(successes, samples)], Thresholds {}).verdict == verdict
+}
+
 type Noise = smooth | few_values | rare_errors
 
 fn draw(edit rng: random.Rng, noise: Noise, count: Int) -> List<Sample> {
