@@ -32,8 +32,41 @@ pub Submission is Json
 // One metric, ready to be compared.
 pub data Upload { metric: Metric, samples: Samples }
 
+spec fn is_upload_of(upload: Upload, new: NewMetric) -> Bool {
+  upload.metric.name == new.name
+    and upload.metric.weight == new.weight
+    and upload.metric.bad_direction == new.bad_direction
+    and identical(upload.metric.tolerance, new.tolerance)
+    and upload.metric.critical == new.critical
+    and identical(upload.samples.baseline, new.baseline)
+    and identical(upload.samples.canary, new.canary)
+}
+
 // Returns the metrics in the plan's order, or fails with 400 if they can't be judged.
 pub fn Submission.uploads(self) -> List<Upload> {
+  claim if succeeds {
+    result.size == @metrics.size and every at, new in @metrics { is_upload_of(result[at], new) }
+  }
+
+  // Without any weight there could be no score, and so no verdict.
+  claim if succeeds { result.any(upload => upload.metric.weight > 0) }
+
+  // A verdict names its metrics, so a name has to say which one is meant.
+  claim if succeeds {
+    every at, upload in result {
+      every earlier in 0..at { result[earlier].metric.name != upload.metric.name }
+    }
+  }
+
+  // The worst canary would fail each metric at this plan's own level, even at Holm's strictest
+  // step.
+  claim if succeeds {
+    every upload in result {
+      rank_sum.p_value_of_worst_canary(upload.samples, upload.metric.bad_direction) * result.size
+        <= @thresholds.alpha
+    }
+  }
+
   if @metrics.all(new => new.weight == 0) { fail refusal("metrics", "no metric has any weight") }
   if @metrics.sum(new => new.baseline.size + new.canary.size) > max_samples {
     fail refusal("metrics", "there are over 1,000,000 samples in all")

@@ -21,7 +21,8 @@ fn refused_field(submission: Submission) -> Text? {
 }
 
 test "if a plan is accepted, one critical metric that's worse in every sample fails it" {
-  submission = plan(each(1, 2, 7, 40, 200), each(1..=11), each(:increase, :either))
+  var submission = plan(each(1, 2, 7, 40, 200), each(1..=11), each(:increase, :either))
+  submission.thresholds = Thresholds { alpha: each(0.000001, 0.01, 0.05, 0.5) }
   uploads = submission.uploads() catch _ { return }
   comparisons = uploads.map(upload => scoring.compare(upload.metric, upload.samples))
   expect scoring.judge(comparisons, submission.thresholds).verdict is :fail
@@ -31,6 +32,24 @@ test "more metrics need more samples, and ten on each side are enough for any pl
   expect refused_field(plan(1, 2)) == "metrics[0]" and refused_field(plan(1, 3)) is none
   expect refused_field(plan(13, 5)) == "metrics[0]" and refused_field(plan(12, 5)) is none
   expect refused_field(plan(200, 10, :either)) is none
+}
+
+test "a stricter alpha needs more samples, and a looser one fewer" {
+  // With 2, 3, 4 and 5 samples a side, the worst canary is 1 split of 6, 20, 70 and 252.
+  (thresholds, enough) = each(
+    (Thresholds { alpha: 0.2 }, 2),
+    (Thresholds { alpha: 0.049999 }, 4),
+    (Thresholds { alpha: 0.01 }, 5),
+    (Thresholds { alpha: 0.000001 }, 12),
+  )
+
+  expect refused_field(Submission { ..plan(1, enough), thresholds }) is none
+  expect refused_field(Submission { ..plan(1, enough - 1), thresholds }) == "metrics[0]"
+}
+
+test "a metric that's bad in either direction needs more samples" {
+  expect refused_field(plan(1, 3, each(:increase, :decrease))) is none
+  expect refused_field(plan(1, 3, :either)) == "metrics[0]"
 }
 
 test "a plan is refused if it has no weight, a repeated name or too many samples" {
