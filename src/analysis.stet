@@ -15,6 +15,19 @@ pub type Analysis {
   claim @comparisons.size <= @metric_count
   claim (@report is not none) == (@comparisons.size == @metric_count)
 
+  // The report goes by this analysis's own thresholds.
+  claim if @report is some(report) {
+    every finding in report.findings {
+      finding.passed == (finding.adjusted_p_value > @thresholds.alpha)
+    }
+  }
+  claim if @report is some(report) {
+    if not report.findings.any(it => it.comparison.metric.critical and not it.passed) {
+      (report.verdict is :pass) == (report.score >= @thresholds.pass_score)
+        and (report.verdict is :fail) == (report.score < @thresholds.marginal_score)
+    }
+  }
+
 pub Analysis is store.Row
 pub Analysis is Equal
 
@@ -25,6 +38,8 @@ pub fn Analysis.new(
   count: Size,
 ) -> Analysis {
   require count > 0
+  claim result.release == release and result.thresholds == thresholds
+  claim result.metric_count == count and result.comparisons.is_empty()
 
   Analysis { release, submitted_at: now, thresholds, metric_count: count }
 }
@@ -32,6 +47,7 @@ pub fn Analysis.new(
 // Adds the next metric's comparison, and judges them all once the last is in.
 pub fn Analysis.record(edit self, comparison: Comparison) {
   require @report is none
+  claim @thresholds == old @thresholds and @metric_count == old @metric_count
   claim identical(@comparisons, old @comparisons + [comparison])
   claim if @report is some(report) { identical(report, scoring.judge(@comparisons, @thresholds)) }
 

@@ -24,6 +24,8 @@ pub Overview is Json { writes_null = true }
 
 pub fn overview(id: Str, analysis: Analysis) -> Overview {
   claim result.verdict == analysis.report?.verdict and result.score == analysis.report?.score
+  claim (result.status is :finished) == (result.verdict is not none)
+  claim result.thresholds == analysis.thresholds
 
   Overview {
     id,
@@ -54,6 +56,17 @@ pub data MetricView {
 
 pub MetricView is Json { writes_null = true }
 
+spec fn shows(view: MetricView, comparison: Comparison) -> Bool {
+  view.name == comparison.metric.name
+    and view.weight == comparison.metric.weight
+    and view.bad_direction == comparison.metric.bad_direction
+    and identical(view.tolerance, comparison.metric.tolerance)
+    and view.critical == comparison.metric.critical
+    and identical(view.baseline, comparison.baseline)
+    and identical(view.canary, comparison.canary)
+    and view.p_value == comparison.p_value
+}
+
 fn compared(comparison: Comparison) -> MetricView {
   Comparison { metric, baseline, canary, p_value } = comparison
   Metric { name, weight, bad_direction, tolerance, critical } = metric
@@ -81,6 +94,40 @@ pub Details is Json
 // A finished analysis shows its metrics in Holm's order, and a pending one shows those that have
 // been compared, in the plan's.
 pub fn details(id: Str, analysis: Analysis) -> Details {
+  claim identical(result.overview.value, overview(id, analysis))
+  claim if analysis.report is some(report) {
+    result.metrics.size == report.findings.size and every at, finding in report.findings {
+      shows(result.metrics[at], finding.comparison)
+        and result.metrics[at].adjusted_p_value == finding.adjusted_p_value
+        and result.metrics[at].passed == (finding.adjusted_p_value > analysis.thresholds.alpha)
+    }
+  } else {
+    result.metrics.size == analysis.comparisons.size
+      and every at, comparison in analysis.comparisons {
+        shows(result.metrics[at], comparison) and result.metrics[at].passed is none
+      }
+  }
+
+  // The two lists name exactly the metrics that failed, and the critical ones among them.
+  claim if analysis.report is some(report) {
+    result.failed_metrics
+        == report.findings.filter(it => not it.passed).map(it => it.comparison.metric.name)
+      and result.vetoed_by
+        == report.findings
+          .filter(it => it.comparison.metric.critical and not it.passed)
+          .map(it => it.comparison.metric.name)
+  } else {
+    result.failed_metrics.is_empty() and result.vetoed_by.is_empty()
+  }
+
+  // A release is never let through with a veto, or held back for a reason that isn't shown.
+  claim if not result.vetoed_by.is_empty() { result.overview.value.verdict == Verdict.fail }
+  claim if result.vetoed_by.is_empty() and result.overview.value.score is some(score) {
+    (result.overview.value.verdict == Verdict.pass) == (score >= analysis.thresholds.pass_score)
+      and (result.overview.value.verdict == Verdict.fail)
+        == (score < analysis.thresholds.marginal_score)
+  }
+
   head = format.Flat(overview(id, analysis))
   report = analysis.report else {
     metrics = analysis.comparisons.map(compared)
