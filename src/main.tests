@@ -204,12 +204,12 @@ test "a finished analysis shows which metrics decided it, in Holm's order" with 
     expect result.json_at("failed_metrics") == `["memory","errors"]`
     expect result.json_at("metrics.1.canary") == `{"count":20,"median":19.5}`
 
-    // The p-values were worked out separately, from the textbook's formulas.
+    // The p-values were worked out separately, by counting the splits in whole numbers.
     for at, (name, p_value, adjusted, passed) in [
       ("memory", "0.000000000007", "0.000000000028", "false"),
-      ("errors", "0.000084312447", "0.000252937341", "false"),
-      ("cpu", "0.026462371451", "0.052924742902", "true"),
-      ("latency", "0.705913180547", "0.705913180547", "true"),
+      ("errors", "0.000035697192", "0.000107091576", "false"),
+      ("cpu", "0.025779727792", "0.051559455584", "true"),
+      ("latency", "0.699890284433", "0.699890284433", "true"),
     ] {
       expect result.text_at("metrics.{at}.name") == name
       expect result.json_at("metrics.{at}.p_value") == p_value

@@ -1,6 +1,7 @@
 // The Wilcoxon rank-sum (Mann-Whitney) test of one metric, which asks whether the canary is worse
 // than the baseline by more than a tolerance.
 import ./ranks
+import ./splits { ln_choose, ln_factorial }
 
 pub type Sample = F64 where -1e18 <= it <= 1e18, "must be from -1e18 to 1e18"
 pub type Tolerance = F64 where 0.0 <= it <= 1e18, "must be from 0 to 1e18"
@@ -15,15 +16,27 @@ pub type Direction = increase | decrease | either
 pub type Fraction = Decimal(12)
 pub type Probability = Fraction where 0 <= it <= 1
 
-pub fn p_value(samples: Samples, bad: Direction, tolerance: Tolerance) -> Probability {
+// This keeps an exact count to about a millisecond.
+const max_counting_steps = 50_000
+
+// The p-value is exact if it can be counted in `max_steps`, and is otherwise approximated.
+pub fn p_value(
+  samples: Samples,
+  bad: Direction,
+  tolerance: Tolerance,
+  max_steps: Int = max_counting_steps,
+) -> Probability {
   baseline = samples.baseline.map(fixed_point).sorted()
   canary = samples.canary.map(fixed_point).sorted()
   margin = fixed_point(tolerance)
   to_probability(match bad {
-    :increase => p_of_exceeding(canary, baseline, margin)
-    :decrease => p_of_exceeding(baseline, canary, margin)
+    :increase => p_of_exceeding(canary, baseline, margin, max_steps)
+    :decrease => p_of_exceeding(baseline, canary, margin, max_steps)
     :either => {
-      2.0 * min(p_of_exceeding(canary, baseline, margin), p_of_exceeding(baseline, canary, margin))
+      2.0 * min(
+        p_of_exceeding(canary, baseline, margin, max_steps),
+        p_of_exceeding(baseline, canary, margin, max_steps),
+      )
     }
   })
 }
@@ -37,7 +50,7 @@ pub fn p_value_of_worst_canary(samples: Samples, bad: Direction) -> Probability 
 
 // Of all the ways to split the pooled samples, just one gives a side all of the highest.
 fn p_of_no_overlap(high_count: Int, low_count: Int) -> F64 {
-  (ln_factorial(high_count) + ln_factorial(low_count) - ln_factorial(high_count + low_count)).exp()
+  (-ln_choose(high_count + low_count, high_count)).exp()
 }
 
 // Returns the number as it was written, in units of 1e-18, and drops any smaller digits. Adding a
@@ -52,11 +65,18 @@ fn fixed_point(number: Sample) -> i128 {
 
 // Returns the one-sided p-value for "`high` tends to exceed `low` by more than `margin`". Both
 // lists are in ascending order.
-fn p_of_exceeding(high: [i128], low: [i128], margin: i128) -> F64 {
+fn p_of_exceeding(high: [i128], low: [i128], margin: i128, max_steps: Int) -> F64 {
   if high[0] > low[low.size - 1] + margin { return p_of_no_overlap(high.size, low.size) }
 
-  pool = high + low.map(value => value + margin)
-  deviations = ranks.doubled_ranks(pool).map(rank => F64(rank - (pool.size + 1)))
+  pool = ranks.doubled_ranks(high + low.map(value => value + margin))
+  (high_ranks, low_ranks, ascending) = (pool[..high.size], pool[high.size..], pool.sorted())
+  splits.chance_of_reaching(ascending, high.size, high_ranks.sum(), max_steps)
+    else approximate_p(high_ranks, low_ranks, ascending)
+}
+
+// Takes the doubled ranks of each side and of their pool, all in ascending order.
+fn approximate_p(high: [Int], low: [Int], pool: [Int]) -> F64 {
+  deviations = (high + low).map(rank => F64(rank - (pool.size + 1)))
   if deviations.all(deviation => deviation == 0.0) { return 1.0 }  // Every sample is the same.
 
   // These are the moments of `high`'s rank sum over all of the ways to split the pool, ties and
@@ -73,7 +93,7 @@ fn p_of_exceeding(high: [i128], low: [i128], margin: i128) -> F64 {
   // Where most samples tie, as error counts do at 0, the normal curve alone gives p-values that are
   // far too low. So allow for the skew, and for the chance of the very split that was seen, which
   // the true p-value can't be under.
-  chance = (ln_orderings(high) + ln_orderings(low) - ln_orderings(pool.sorted())).exp()
+  chance = (ln_orderings(high) + ln_orderings(low) - ln_orderings(pool)).exp()
   max(normal_tail(allow_for_skew(z, skewness)), chance)
 }
 
@@ -88,12 +108,10 @@ fn allow_for_skew(z: F64, skewness: F64) -> F64 {
 fn normal_tail(z: F64) -> F64 { (z / 2.0.sqrt()).erfc() / 2.0 }
 
 // Returns the logarithm of the number of different orders in which these values could come.
-fn ln_orderings(ascending: [i128]) -> F64 {
+fn ln_orderings(ascending: [Int]) -> F64 {
   ties = ascending.chunks_by(value => value)
   ln_factorial(ascending.size) - ties.sum(tie => ln_factorial(tie.size))
 }
-
-fn ln_factorial(n: Int) -> F64 { F64(n + 1).ln_gamma() }
 
 // Twice a one-sided p-value can be over 1, and the two-sided one is then 1.
 fn to_probability(p: F64) -> Probability {

@@ -1,3 +1,5 @@
+import random
+
 fn samples_of(baseline: [F64], canary: [F64]) -> Samples {
   Samples { baseline: baseline.map(x => Sample(x)), canary: canary.map(x => Sample(x)) }
 }
@@ -6,15 +8,27 @@ fn p_of(baseline: [F64], canary: [F64], bad: Direction, tolerance: Tolerance = 0
   F64(p_value(samples_of(baseline, canary), bad, tolerance))
 }
 
+// With no steps to count in, it has to approximate.
+fn approximate_p_of(
+  baseline: [F64],
+  canary: [F64],
+  bad: Direction,
+  tolerance: Tolerance = 0.0,
+) -> F64 {
+  F64(p_value(samples_of(baseline, canary), bad, tolerance, max_steps: 0))
+}
+
 test "it agrees with published examples" {
-  // From Hollander and Wolfe, as in the manual of R's wilcox.test, with exact = FALSE.
+  // From Hollander and Wolfe, as in the manual of R's wilcox.test, exact and not.
   x = [0.80, 0.83, 1.89, 1.04, 1.45, 1.38, 1.91, 1.64, 0.73, 1.46]
   y = [1.15, 0.88, 0.90, 0.74, 1.21]
-  expect p_of(y, x, :increase).is_near(0.1223, 1e-4)
+  expect p_of(y, x, :increase).is_near(0.1272, 1e-4)
+  expect approximate_p_of(y, x, :increase).is_near(0.1223, 1e-4)
 
-  // From the manual of SciPy's mannwhitneyu, with method="asymptotic".
-  two_sided = p_of([20.0, 11.0, 17.0, 12.0], [19.0, 22.0, 16.0, 29.0, 24.0], :either)
-  expect two_sided.is_near(0.11134688653314041, 1e-11)
+  // From the manual of SciPy's mannwhitneyu, with the methods "exact" and "asymptotic".
+  (females, males) = ([20.0, 11.0, 17.0, 12.0], [19.0, 22.0, 16.0, 29.0, 24.0])
+  expect p_of(females, males, :either).is_near(0.1111111111111111, 1e-11)
+  expect approximate_p_of(females, males, :either).is_near(0.11134688653314041, 1e-11)
 }
 
 test "only a change in the bad direction counts" {
@@ -33,8 +47,9 @@ test "a change of exactly the tolerance is tolerated, and a larger one isn't" {
 }
 
 test "one error among many zeros is as likely to be the canary's as its share of the samples" {
-  p = p_of(List.filled(990, 0.0), List.filled(9, 0.0) + [1.0], :increase)
-  expect p.is_near(0.01, 1e-10)
+  (baseline, canary) = (List.filled(990, 0.0), List.filled(9, 0.0) + [1.0])
+  expect p_of(baseline, canary, :increase).is_near(0.01, 1e-10)
+  expect approximate_p_of(baseline, canary, :increase).is_near(0.01, 1e-10)
 }
 
 test "samples are read as they were written, over their whole range" {
@@ -46,6 +61,7 @@ test "samples are read as they were written, over their whole range" {
 
 test "any samples have a p-value" (samples: Samples, bad: Direction, tolerance: Tolerance) {
   _ = p_value(samples, bad, tolerance)
+  _ = p_value(samples, bad, tolerance, max_steps: 0)
 }
 
 // The textbook form of the test, which counts pairs and ranks nothing.
@@ -87,7 +103,12 @@ type Side = List<Tenths> where 1 <= it.size <= 60
 
 fn from_tenths(side: Side) -> List<F64> { side.map(tenths => F64(tenths) / 10.0) }
 
-test "it agrees with the textbook form" (baseline: Side, canary: Side, bad: Direction, t: Tenths) {
+test "the approximation agrees with the textbook form" (
+  baseline: Side,
+  canary: Side,
+  bad: Direction,
+  t: Tenths,
+) {
   margin = t.abs()
   up = plain_p(canary, baseline.map(value => value + margin))
   down = plain_p(baseline.map(value => value - margin), canary)
@@ -97,7 +118,7 @@ test "it agrees with the textbook form" (baseline: Side, canary: Side, bad: Dire
     :either => min(1.0, 2.0 * min(up, down))
   }
 
-  found = p_of(from_tenths(baseline), from_tenths(canary), bad, F64(margin) / 10.0)
+  found = approximate_p_of(from_tenths(baseline), from_tenths(canary), bad, F64(margin) / 10.0)
   expect (found - expected).abs() < 1e-10
 }
 
@@ -127,4 +148,133 @@ test "nor do they when one side is small, and all but a few samples of each side
     List.filled_by(canary_size, i => if i < canary_odd { 2.0 } else { 1.0 }),
   )
   expect p_value(samples, :increase, 0.0) <= p_value_of_worst_canary(samples, :increase)
+}
+
+// Counts the ways to pick `count` of these scores that add up to `target` or more, one by one.
+fn count_picks(scores: [Int], count: Int, target: Int) -> Int {
+  if count == 0 { return Int(target <= 0) }
+  if count > scores.size { return 0 }
+  count_picks(scores[1..], count - 1, target - scores[0]) + count_picks(scores[1..], count, target)
+}
+
+// The p-value by its definition: the share of all splits in which `high` wins by as much as it did.
+// A sample scores 1 for each that it beats, and -1 for each that beats it.
+fn true_p(high: [Int], low: [Int]) -> F64 {
+  pool = high + low
+  scores = pool.map(a => pool.sum(b => (a - b).sign()))
+  F64(count_picks(scores, high.size, scores[..high.size].sum())) / choose(pool.size, high.size)
+}
+
+fn floats(numbers: [Int]) -> List<F64> { numbers.map(number => F64(number)) }
+
+test "for every tie and split of up to eight samples, the p-value is the true chance" {
+  size = each(2..=8)
+
+  // The bits of `rises` say where the ascending pool goes up, and those of `split` pick the canary.
+  for rises in 0..(1 << (size - 1)) {
+    pool = List.filled_by(size, at => List.filled_by(at, bit => (rises >> bit) & 1).sum())
+    for split in 1..((1 << size) - 1) {
+      var baseline = List<Int>(), canary = List<Int>()
+      for at, value in pool {
+        if ((split >> at) & 1) == 1 { canary.push(value) } else { baseline.push(value) }
+      }
+
+      found = p_of(floats(baseline), floats(canary), :increase)
+      expect (found - true_p(canary, baseline)).abs() < 1e-12
+    }
+  }
+}
+
+test "with up to ten samples a side, it's the true chance for any direction and tolerance" (
+  seed: u32,
+  bad: Direction,
+) {
+  var rng = random.new(seed)
+  spread = [2, 5, 20, 1000][rng.below(4)]
+  margin = rng.below(spread / 2)
+  baseline = List.filled_by(10 - rng.below(2) * rng.below(10), _ => rng.below(spread))
+  canary =
+    List.filled_by(10 - rng.below(2) * rng.below(10), _ => rng.below(2 * spread) - spread / 2)
+
+  up = true_p(canary, baseline.map(value => value + margin))
+  down = true_p(baseline.map(value => value - margin), canary)
+  expected = match bad {
+    :increase => up
+    :decrease => down
+    :either => min(1.0, 2.0 * min(up, down))
+  }
+
+  expect (p_of(floats(baseline), floats(canary), bad, F64(margin)) - expected).abs() < 1e-12
+}
+
+// Returns as many zeros, ones and twos as `counts` says.
+fn repeated(counts: [Int; 3]) -> List<F64> {
+  List.filled(counts[0], 0.0) + List.filled(counts[1], 1.0) + List.filled(counts[2], 2.0)
+}
+
+// `true_p` for samples that have only three values, whose splits can be counted in groups.
+fn true_p_of_counts(high: [Int; 3], low: [Int; 3]) -> F64 {
+  (zeros, ones, twos) = (high[0] + low[0], high[1] + low[1], high[2] + low[2])
+  scores = [-ones - twos, zeros - twos, zeros + ones]
+  seen = high[0] * scores[0] + high[1] * scores[1] + high[2] * scores[2]
+  var ways = 0.0
+  for a in 0..=min(zeros, high.sum()) {
+    for c in 0..=min(twos, high.sum() - a) {
+      b = high.sum() - a - c
+      if a * scores[0] + b * scores[1] + c * scores[2] >= seen {
+        ways += choose(zeros, a) * choose(ones, b) * choose(twos, c)
+      }
+    }
+  }
+
+  ways / choose(zeros + ones + twos, high.sum())
+}
+
+test "with a small canary and three values, it's the true chance however large the baseline" {
+  baseline = each([990, 7, 3], [20, 960, 20], [5, 20, 975], [100, 100, 100], [3000, 0, 0])
+  size = each(2, 5, 12)
+  for zeros in 0..=size {
+    for twos in 0..=size - zeros {
+      canary = [zeros, size - zeros - twos, twos]
+      found = p_of(repeated(baseline), repeated(canary), :increase)
+      expect (found - true_p_of_counts(canary, baseline)).abs() < 1e-10
+    }
+  }
+}
+
+// The approximation gave these 0.049, 0.00000002, 0.093 and 0.00017.
+test "ties neither raise a false alarm nor hide a regression" {
+  (baseline, canary, expected) = each(
+    ([316, 0, 7], [6, 1, 0], 0.159190471226),
+    ([19, 974, 2], [1, 1, 3], 0.000187261750),
+    ([6, 0, 0], [1, 2, 1], 0.033333333333),
+    ([972, 7, 0], [17, 0, 4], 0.000001178852),
+  )
+
+  expect p_of(repeated(baseline), repeated(canary), :increase) == expected
+}
+
+// These are too many to count in the usual steps, so this allows more.
+test "where it approximates an alarm on an error count, the true chance is at most half as much again" {
+  var rng = random.new(1), approximated = 0
+  (baseline_size, canary_size) = each((300, 30), (1000, 20), (500, 50))
+  for _ in 0..40 {
+    percent = 5 + rng.below(10)
+    samples = samples_of(
+      errors(edit rng, baseline_size, percent),
+      errors(edit rng, canary_size, 2 * percent),
+    )
+
+    found = F64(p_value(samples, :increase, 0.0))
+    if found > 0.05 { continue }
+    counted = F64(p_value(samples, :increase, 0.0, max_steps: 1 << 40))
+    expect found / 10.0 <= counted <= found * 1.5
+    if counted != found { approximated += 1 }
+  }
+
+  expect approximated > 0
+}
+
+fn errors(edit rng: random.Rng, count: Int, percent: Int) -> List<F64> {
+  List.filled_by(count, _ => if rng.below(100) < percent { F64(1 + rng.below(9)) } else { 0.0 })
 }
