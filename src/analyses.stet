@@ -54,10 +54,7 @@ fn submit(
     id = tx.new_id()
     analysis = Analysis(release, tx.now, thresholds, uploads.size)
     state.analyses.insert((team, id), Private(team, analysis))
-    for position, upload in uploads {
-      state.uploads.insert((team, id, position), Private(team, upload))
-    }
-
+    state.add_uploads(team, id, uploads)
     Scorings {}.add(edit tx, team, AnalysisId { team, id })
     Accepted(views.overview(id, analysis)).respond()
   })

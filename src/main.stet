@@ -18,12 +18,14 @@ import ./teams
 import ./workers { Work }
 
 // A team's rows can only be read through these, and each has a claim about whom it lets in. That
-// trusts sign-in, and doesn't follow a row once it's been read.
+// trusts sign-in, and doesn't follow a row once it's been read. The rules read any team's
+// rows, but can only refuse a change.
 claim never uses private_rows.read_as except [
   access.viewer_for,
   access.writer_for,
   access.viewer_or_key,
   access.scorer_for,
+  state.State.rules,
 ]
 
 fn add_routes(edit router: http.Router<Text>, worker_count: Int) {

@@ -3,7 +3,7 @@
 import json { Json }
 import server/api_keys
 import server/jobs
-import server/private_rows { Private }
+import server/private_rows { Private, Reader }
 import server/saved_state { Tx }
 import server/store
 import ./analysis { Analysis }
@@ -55,6 +55,38 @@ pub fn State.is_member(self, member: Str, team: Str) -> Bool {
   @teams.all_with_key(it => it.member, member).from(team).through(team).count() > 0
 }
 
+pub fn State.add_uploads(edit self, team: Str, id: Str, uploads: [Upload]) {
+  for position, upload in uploads {
+    invariant every key: (Text, Text, Int) {
+      (@uploads.row(key) is not none)
+        == ((old @uploads).row(key) is not none
+          or (key.0 == team and key.1 == id and 0 <= key.2 < position))
+    }
+
+    @uploads.insert((team, id, position), Private(team, upload))
+  }
+}
+
+// Whether one of the reader's analyses has still to compare the metric at this position.
+fn State.awaits(self, reader: Reader, id: Str, position: Int) -> Bool {
+  @analyses.get((reader.owner, id))?.read(reader) is some(analysis)
+    and analysis.comparisons.size <= position < analysis.metric_count
+}
+
+// There's an upload for each metric that's still to be compared, and for no other.
+spec fn State.is_valid(self) -> Bool {
+  every key: (Text, Text, Int) { (@uploads.row(key) is not none) == @is_awaited(key) }
+}
+
+spec fn State.is_awaited(self, key: (Text, Text, Int)) -> Bool {
+  (team, id, position) = key
+  @analyses.row((team, id)) is some(stored)
+    and stored.read(private_rows.read_as(stored.owner)) is some(analysis)
+    and analysis.comparisons.size <= position < analysis.metric_count
+}
+
+pub proof fn new_state_is_valid() { claim State {}.is_valid() }
+
 pub State is saved_state.Stored {
   keeps_members = true
   keeps_jobs = true
@@ -81,21 +113,27 @@ pub State is saved_state.Stored {
     ) and uploads.all_changes(before.uploads, ((team, _, _), _, _) => may_edit(before, tx, team))
     tx.guard_rule("only its team can change an analysis", only_its_team)
 
+    verdict_is_final = analyses.all_changes(before.analyses, (_, old_row, new_row) => {
+      stored = old_row else return true
+      new_row is none or stored.read(private_rows.read_as(stored.owner))?.report is none
+    })
+
+    kept_verdict = tx.keeps_rule("a verdict never changes", verdict_is_final)
+    proved require kept_verdict
+
     only_scoring = analyses.all_changes(before.analyses, (key, old_row, new_row) => {
       is_edit = old_row is not none and new_row is not none
       not is_edit or (tx.user_id == scorer and before.uploads.count_under(key) > 0)
     })
 
-    tx.guard_rule(
-      "an analysis is edited only by scoring it, and never after its verdict",
-      only_scoring,
-    )
+    tx.guard_rule("an analysis is edited only by scoring it", only_scoring)
 
     // A row's owner decides who can read it.
     true_owner = teams.all_changes(before.teams, (team, _, row) => is_owned_by(row, team))
       and analyses.all_changes(before.analyses, ((team, _), _, row) => is_owned_by(row, team))
       and uploads.all_changes(before.uploads, ((team, _, _), _, row) => is_owned_by(row, team))
-    tx.guard_rule("a row belongs to the team in its key", true_owner)
+    kept_true_owner = tx.keeps_rule("a row belongs to the team in its key", true_owner)
+    proved require kept_true_owner
 
     nothing_left = teams.all_changes(before.teams, (team, _, row) => {
       row is not none or analyses.count_under(team) == 0
@@ -104,7 +142,33 @@ pub State is saved_state.Stored {
         row is not none or uploads.count_under(key) == 0
       })
 
-    tx.guard_rule("what's deleted leaves no rows behind", nothing_left)
+    kept_nothing_left = tx.keeps_rule("what's deleted leaves no rows behind", nothing_left)
+    proved require kept_nothing_left
+
+    // Scoring goes on for as long as there are uploads, so a missing one would leave an analysis
+    // pending for good.
+    has_its_uploads = uploads.all_changes(
+      before.uploads,
+      ((team, id, position), old_row, new_row) => {
+        (old_row is none or new_row is none)
+          and (new_row is not none) == after.awaits(private_rows.read_as(team), id, position)
+      },
+    )
+      and analyses.all_changes(before.analyses, ((team, id), _, row) => {
+        analysis = row?.read(private_rows.read_as(team)) else return true
+        compared = analysis.comparisons.size
+        awaited = List.filled_by(analysis.metric_count - compared, at => compared + at)
+        uploads.count_under((team, id)) == awaited.size
+          and awaited.all(position => uploads.has((team, id, position)))
+      })
+
+    tx.guard_rule(
+      "an analysis has the uploads that it still needs, as they were sent",
+      has_its_uploads,
+    )
+    if not tx.skips_proof {
+      proved require if before.is_valid() { after.is_valid() }
+    }
 
     tx.guard_rule(
       "a team has at most 10,000 analyses",

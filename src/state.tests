@@ -13,7 +13,9 @@ const metric = Metric {
 
 const upload = Upload { metric, samples: Samples { baseline: [1.0], canary: [1.0] } }
 
-fn new_analysis() -> Analysis { Analysis("v1", Moment.epoch(), Thresholds {}, 1) }
+fn new_analysis(metric_count: Size = 1) -> Analysis {
+  Analysis("v1", Moment.epoch(), Thresholds {}, metric_count)
+}
 
 fn add_analysis(edit state: State, id: Str) {
   state.analyses.put(("red", id), Private("red", new_analysis()))
@@ -36,9 +38,9 @@ fn put_team(edit state: State, id: Str, member: Str) {
   state.teams.put(id, Private(id, Team { name: "Team", creator: member, members: [member] }))
 }
 
-// Returns whether the rules let `user_id` make this edit, starting from a State in which Ann is the
-// one member of the team "red", which has the pending analysis "first" and the finished one "done".
-fn is_allowed(user_id: Str, make_edit: fn(edit State)) -> Bool {
+// Returns the first rule that `user_id` breaks by this edit. It starts from a State in which Ann is
+// the one member of the team "red", which has the pending analysis "first" and the finished "done".
+fn broken_rule(user_id: Str, make_edit: fn(edit State)) -> Text? {
   var before = State {}
   put_team(edit before, "red", "ann")
   for id in ["first", "done"] { add_analysis(edit before, id) }
@@ -46,7 +48,11 @@ fn is_allowed(user_id: Str, make_edit: fn(edit State)) -> Bool {
   var after = copy before, tx = saved_state.fake_tx(user_id, Moment.epoch())
   make_edit(edit after)
   saved_state.run_rules(before, after, edit tx)
-  tx.broken_rule is none
+  tx.broken_rule.map(broken => "{broken.text()}")
+}
+
+fn is_allowed(user_id: Str, make_edit: fn(edit State)) -> Bool {
+  broken_rule(user_id, make_edit) is none
 }
 
 fn delete_red(edit state: State) {
@@ -55,32 +61,72 @@ fn delete_red(edit state: State) {
 }
 
 test "only its members can change a team" {
+  rule = "only its members can change a team"
   expect is_allowed("ann", state => put_team(edit state, "red", "bo"))
   expect is_allowed("bo", state => put_team(edit state, "blue", "bo"))
-  expect not is_allowed("bo", delete_red)
-  expect not is_allowed("bo", state => put_team(edit state, "red", "bo"))
-  expect not is_allowed("bo", state => put_team(edit state, "blue", "ann"))
+  expect broken_rule("bo", delete_red) == rule
+  expect broken_rule("bo", state => put_team(edit state, "red", "bo")) == rule
+  expect broken_rule("bo", state => put_team(edit state, "blue", "ann")) == rule
 }
 
 test "only its team can change an analysis" {
+  rule = "only its team can change an analysis"
   expect is_allowed("ann", state => add_analysis(edit state, "second"))
   expect is_allowed("ann", state => remove_analysis(edit state, "first"))
   outsider = each("bo", "")
-  expect not is_allowed(outsider, state => add_analysis(edit state, "second"))
-  expect not is_allowed(outsider, state => remove_analysis(edit state, "first"))
-  expect not is_allowed(outsider, state => state.uploads.remove(("red", "first", 0)))
+  expect broken_rule(outsider, state => add_analysis(edit state, "second")) == rule
+  expect broken_rule(outsider, state => remove_analysis(edit state, "first")) == rule
+  expect broken_rule(outsider, state => state.uploads.remove(("red", "first", 0))) == rule
 }
 
-test "an analysis is edited only by scoring it, and never after its verdict" {
+test "an analysis is edited only by scoring it" {
+  rule = "an analysis is edited only by scoring it"
   expect is_allowed(scorer, state => finish(edit state, "first", 2.0))
-  expect not is_allowed("ann", state => finish(edit state, "first", 2.0))
-  expect not is_allowed(each(scorer, "ann"), state => finish(edit state, "done", 2.0))
+  expect broken_rule("ann", state => finish(edit state, "first", 2.0)) == rule
+}
+
+test "a verdict never changes" {
+  rule = "a verdict never changes"
+  user_id = each(scorer, "ann")
+  expect broken_rule(user_id, state => finish(edit state, "done", 2.0)) == rule
+  expect broken_rule(user_id, state => add_analysis(edit state, "done")) == rule
+}
+
+// Adds an analysis of two metrics, with an upload at each of these positions.
+fn add_pair(edit state: State, positions: [Int]) {
+  state.analyses.put(("red", "pair"), Private("red", new_analysis(2)))
+  for position in positions {
+    state.uploads.put(("red", "pair", position), Private("red", upload))
+  }
+}
+
+test "an analysis has the uploads that it still needs, as they were sent" {
+  rule = "an analysis has the uploads that it still needs, as they were sent"
+  expect is_allowed("ann", state => add_pair(edit state, [0, 1]))
+  for positions in [List<Int>(), [0], [1], [1, 2], [0, 1, 2]] {
+    expect broken_rule("ann", state => add_pair(edit state, positions)) == rule
+  }
+
+  expect broken_rule(scorer, state => state.uploads.remove(("red", "first", 0))) == rule
+  id = each("first", "done", "unknown")
+  other = Upload { ..upload, metric: Metric { ..metric, critical: false } }
+  expect broken_rule("ann", state => state.uploads.put(("red", id, 0), Private("red", other)))
+    == rule
+
+  // The samples go once they're compared.
+  kept_samples = broken_rule(scorer, state => {
+    finish(edit state, "first", 2.0)
+    state.uploads.put(("red", "first", 0), Private("red", upload))
+  })
+
+  expect kept_samples == rule
 }
 
 test "what's deleted leaves no rows behind" {
+  rule = "what's deleted leaves no rows behind"
   expect is_allowed("ann", delete_red)
-  expect not is_allowed("ann", state => state.teams.remove("red"))
-  expect not is_allowed("ann", state => state.analyses.remove(("red", "first")))
+  expect broken_rule("ann", state => state.teams.remove("red")) == rule
+  expect broken_rule("ann", state => state.analyses.remove(("red", "first"))) == rule
 }
 
 test "a team has at most 10,000 analyses" {
@@ -89,16 +135,17 @@ test "a team has at most 10,000 analyses" {
 }
 
 test "a row belongs to the team in its key" {
+  rule = "a row belongs to the team in its key"
   team = Team { name: "Team", creator: "ann", members: ["ann"] }
-  expect not is_allowed("ann", state => state.teams.put("red", Private("blue", team)))
-  expect not is_allowed(
+  expect broken_rule("ann", state => state.teams.put("red", Private("blue", team))) == rule
+  expect broken_rule(
     "ann",
     state => state.analyses.put(("red", "a"), Private("blue", new_analysis())),
-  )
-  expect not is_allowed(
+  ) == rule
+  expect broken_rule(
     "ann",
     state => state.uploads.put(("red", "first", 1), Private("blue", upload)),
-  )
+  ) == rule
 }
 
 test "a member has created at most 100 teams" {

@@ -65,6 +65,7 @@ fn save(operator: Operator, which: AnalysisId, position: Int, comparison: Compar
     if not state.uploads.has((team, id, position)) { return }  // It was deleted meanwhile.
 
     var analysis = access.scorer_for(operator, team).open(state.analyses.get((team, id)))
+    if position != analysis.comparisons.size { panic("metrics are compared in the plan's order") }
     analysis.record(comparison)
     state.analyses.put((team, id), Private(team, analysis))
     state.uploads.remove((team, id, position))
