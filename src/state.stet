@@ -21,13 +21,22 @@ pub TeamIndexes is store.Indexes<Text, Private<Team>> {
   }
 }
 
+pub data AnalysisIndexes { pending: store.Index<Text> }
+
+pub AnalysisIndexes is store.Indexes<(Text, Text), Private<Analysis>> {
+  fn add_keys(edit self, key: (Text, Text), stored: Private<Analysis>) {
+    if stored.read_for_index(@pending).report is none { @pending.add(key.0) }
+  }
+}
+
 // Each row's owner is its team. Any module can find, count, save and remove a `Private` row, but
 // can only look inside one through access.stet.
 pub type State {
   pub teams: store.Table<Text, Private<Team>, store.InMemory, TeamIndexes> = store.Table(),
 
   // By team and id.
-  pub analyses: store.Table<(Text, Text), Private<Analysis>> = store.Table(),
+  pub analyses: store.Table<(Text, Text), Private<Analysis>, store.InMemory, AnalysisIndexes> =
+    store.Table(),
 
   // The metrics that are still to be compared, by team, analysis and position in the plan.
   pub uploads: store.Table<(Text, Text, Int), Private<Upload>> = store.Table(),
@@ -169,6 +178,13 @@ pub State is saved_state.Stored {
     if not tx.skips_proof {
       proved require if before.is_valid() { after.is_valid() }
     }
+
+    // A rule can count a team's jobs, but can't see which analyses they're for.
+    has_its_job = analyses.all_changes(before.analyses, ((team, _), _, _) => {
+      Scorings {}.count_for(tx, team) >= analyses.count_by(it => it.pending, team)
+    })
+
+    tx.guard_rule("a team has a job for each pending analysis", has_its_job)
 
     tx.guard_rule(
       "a team has at most 10,000 analyses",

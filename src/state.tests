@@ -40,12 +40,17 @@ fn put_team(edit state: State, id: Str, member: Str) {
 
 // Returns the first rule that `user_id` breaks by this edit. It starts from a State in which Ann is
 // the one member of the team "red", which has the pending analysis "first" and the finished "done".
-fn broken_rule(user_id: Str, make_edit: fn(edit State)) -> Text? {
+// After the edit, the team has `job_count` jobs.
+fn broken_rule(user_id: Str, make_edit: fn(edit State), job_count: Int = 2) -> Text? {
   var before = State {}
   put_team(edit before, "red", "ann")
   for id in ["first", "done"] { add_analysis(edit before, id) }
   finish(edit before, "done", 1.0)
   var after = copy before, tx = saved_state.fake_tx(user_id, Moment.epoch())
+  for _ in 0..job_count {
+    Scorings {}.add(edit tx, "red", AnalysisId { team: "red", id: "first" })
+  }
+
   make_edit(edit after)
   saved_state.run_rules(before, after, edit tx)
   tx.broken_rule.map(broken => "{broken.text()}")
@@ -129,9 +134,21 @@ test "what's deleted leaves no rows behind" {
   expect broken_rule("ann", state => state.analyses.remove(("red", "first"))) == rule
 }
 
+test "a team has a job for each pending analysis" {
+  rule = "a team has a job for each pending analysis"
+  expect broken_rule("ann", state => add_analysis(edit state, "second"), job_count: 2) is none
+  expect broken_rule("ann", state => add_analysis(edit state, "second"), job_count: 1) == rule
+  expect broken_rule(scorer, state => finish(edit state, "first", 2.0), job_count: 0) is none
+}
+
+fn add_finished(edit state: State, count: Int) {
+  for i in 0..count { finish(edit state, "{i}", 1.0) }
+}
+
 test "a team has at most 10,000 analyses" {
-  expect is_allowed("ann", state => for i in 2..10_000 { add_analysis(edit state, "{i}") })
-  expect not is_allowed("ann", state => for i in 2..10_001 { add_analysis(edit state, "{i}") })
+  expect is_allowed("ann", state => add_finished(edit state, 9_998))
+  expect broken_rule("ann", state => add_finished(edit state, 9_999))
+    == "The team has too many analyses. Delete some old ones."
 }
 
 test "a row belongs to the team in its key" {

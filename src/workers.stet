@@ -12,7 +12,7 @@ import server/saved_state { Operator }
 import server/work_queue
 import ./access
 import ./scoring { Comparison }
-import ./state { database, scorer, AnalysisId, Scorings }
+import ./state { database, scorer, AnalysisId, Scorings, State }
 
 // The most saved jobs that are handed to the work queue at a time.
 const queue_size = 512
@@ -31,7 +31,13 @@ pub fn start(edit router: http.Router<Text>, count: Int) {
   }
 
   router.background(() => {
-    Scorings {}.run_calls(database, :exact, job => wait_for_worker(job.value), options)
+    Scorings {}.run(
+      database,
+      :exact,
+      job => wait_for_worker(job.value),
+      (state, _, which, _) => check_finished(state, which),
+      options,
+    )
   })
 
   database.background(edit router, operator => {
@@ -44,6 +50,15 @@ fn wait_for_worker(which: AnalysisId) {
   digits = which.team.last_bytes(15).parse_digits(16) else panic("a team's id is in hex")
   runtime.set_tenant(Int(digits) + 1)
   work_queue.call(Work, which, key: which.id)
+}
+
+// This runs in the change that removes a job. If it fails, the job stays and is tried again.
+fn check_finished(state: State, which: AnalysisId) {
+  claim succeeds == (state.uploads.count_under((which.team, which.id)) == 0)
+
+  if state.uploads.count_under((which.team, which.id)) > 0 {
+    fail error.other("scoring stopped before the verdict")
+  }
 }
 
 // Each metric is saved as it's compared, so watchers see it, and a restart goes on from the next.
