@@ -78,10 +78,7 @@ fn list(caller: SignedIn<Text>, request: Request, team: Str, wanted: Wanted) -> 
 
 fn show(caller: SignedIn<Text>, request: Request, team: Str, id: Str) -> Details {
   client = access.identify(caller)
-  database.read(request, state => {
-    viewer = access.viewer_or_key(state, client, team)
-    views.details(id, viewer.open(state.analyses.get((team, id))))
-  })
+  database.read(request, state => views.details(id, access.analysis_for(state, client, team, id)))
 }
 
 fn delete(caller: SignedIn<Text>, request: Request, team: Str, id: Str) -> Response {

@@ -8,8 +8,6 @@ import ./state { database }
 pub fn watch(caller: SignedIn<Text>, edit out: http.Stream, request: Request, team: Str, id: Str) {
   updates.notify_on_change(request, caller.id, edit out, () => {
     // This is checked each time, so that the stream ends when the watcher loses access.
-    state = database.state()
-    viewer = access.viewer_or_key(state, access.identify(caller), team)
-    viewer.open(state.analyses.get((team, id))).comparisons.size
+    access.analysis_for(database.state(), access.identify(caller), team, id).comparisons.size
   })
 }

@@ -13,6 +13,7 @@ import ./access
 import ./accounts
 import ./analyses
 import ./pipeline_keys
+import ./privacy
 import ./state { database }
 import ./teams
 import ./workers { Work }

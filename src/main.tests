@@ -3,6 +3,7 @@ import json
 import tasks
 import server/access_test { Customer }
 import server/request_search
+import server/two_worlds
 import server/scenarios {
   Reply, TestClient, anonymous, as_user, becomes_true, checkpoint, kill, move_clock, set_disk_fault,
   start, stored_rows, wait,
@@ -387,6 +388,25 @@ test "a watcher is cut off before the verdict if they leave the team" with scena
     _ = live.wait_for_close(1s)
     expect ann.get(path).text_at("status") == "pending"
     _ = finished(ann, path)
+  })
+}
+
+test "an outsider can't tell that a team has an analysis" with scenarios {
+  set_time_limit(5m)
+  two_worlds.run(with_server, worlds => {
+    (ann, bo) = (sign_up("ann"), sign_up("bo"))
+    (team, own) = (new_team(ann), new_team(bo, "Search"))
+    (pipeline, _) = new_pipeline(bo, own)
+    secret = worlds.secretly(owner: ann, outsiders: [bo, pipeline, anonymous()], () => {
+      reply = ann.post("{team}/analyses", marginal_plan("secret"))
+      wait(1s)
+      reply
+    })
+
+    _ = bo.get("{team}/analyses/{secret.text_at("id")}/events")
+    for client in [bo, pipeline, anonymous()] { _ = client.delete("{team}/members/{id_of("ann")}") }
+    _ = finished(bo, submit(bo, own, marginal_plan()))
+    worlds.also_get(["{own}/analyses?limit=1"])
   })
 }
 
