@@ -1,5 +1,6 @@
 // These tests run the real server on a simulated network, disk and clock.
 import json
+import random
 import tasks
 import server/access_test { Customer }
 import server/request_search
@@ -8,6 +9,8 @@ import server/scenarios {
   Reply, TestClient, anonymous, as_user, becomes_true, checkpoint, kill, move_clock, set_disk_fault,
   start, stored_rows, wait,
 }
+import ./rank_sum { Direction, Sample, Samples }
+import ./scoring { Alpha, Comparison, Metric, MetricName, Score, Thresholds, Weight }
 
 fn with_server(scenario: fn()) { scenarios.run(main, scenario) }
 
@@ -220,6 +223,93 @@ test "a finished analysis shows which metrics decided it, in Holm's order" with 
   })
 }
 
+// Returns a metric with every field drawn at random, and enough samples for any alpha.
+fn any_metric(edit rng: random.Rng, name: MetricName) -> (Metric, Samples) {
+  metric = Metric {
+    name,
+    weight: Weight.units(1 + rng.below(100_000)),
+    bad_direction: Direction.all[rng.below(3)],
+    tolerance: F64(rng.below(8)) / 2.0,
+    critical: rng.below(4) == 0,
+  }
+
+  shift = rng.below(21) - 10
+  baseline = List.filled_by(14 + rng.below(6), _ => Sample(F64(rng.below(10))))
+  canary = List.filled_by(14 + rng.below(6), _ => Sample(F64(rng.below(10) + shift)))
+  (metric, Samples { baseline, canary })
+}
+
+fn as_json(metric: Metric, samples: Samples) -> Text {
+  json.object()
+    .put("name", metric.name)
+    .put("weight", metric.weight)
+    .put("bad_direction", metric.bad_direction.name)
+    .put("tolerance", metric.tolerance)
+    .put("critical", metric.critical)
+    .put("baseline", samples.baseline)
+    .put("canary", samples.canary)
+    .finish()
+}
+
+// The proofs cover each step from a parsed plan to a reply's record. This covers what's between and
+// around them: the JSON, the handlers, the store and the workers.
+test "any plan gets the reply that scoring it directly would give, even across a crash" (seed: u32)
+    with scenarios {
+  var rng = random.new(seed)
+  metrics = List.filled_by(1 + rng.below(5), at => any_metric(edit rng, "metric {at}"))
+  (alpha, pass_score, marginal_score) = [
+    (Alpha(0.000001), Score(60), Score(30)),
+    (Alpha(0.01), Score(100), Score(0)),
+    (Alpha(0.5), Score(80), Score(50)),
+  ][rng.below(3)]
+
+  sent = json.object()
+    .put("alpha", alpha)
+    .put("pass_score", pass_score)
+    .put("marginal_score", marginal_score)
+    .finish()
+  body = plan(metrics.map(((metric, samples)) => as_json(metric, samples)))
+    .replace(`"metrics"`, "\"thresholds\":{sent},\"metrics\"")
+  comparisons = metrics.map(((metric, samples)) => scoring.compare(metric, samples))
+  report = scoring.judge(comparisons, Thresholds { alpha, pass_score, marginal_score })
+  crash_after = 100ms * rng.below(8)
+
+  with_server(() => {
+    ann = sign_up("ann")
+    team = new_team(ann)
+    set_disk_fault(:slow(100ms))
+    path = submit(ann, team, body)
+    wait(crash_after)
+    kill()
+    start([])
+
+    result = finished(ann, path)
+    expect result.json_at("thresholds") == sent
+    expect result.text_at("verdict") == report.verdict.name
+    expect result.json_at("score") == "{report.score}"
+    expect result.int_at("metrics.size") == metrics.size
+    for at, finding in report.findings {
+      Comparison { metric, baseline, canary, p_value } = finding.comparison
+      expect result.json_at("metrics.{at}")
+        == json.object()
+          .put("name", metric.name)
+          .put("weight", metric.weight)
+          .put("bad_direction", metric.bad_direction.name)
+          .put("tolerance", metric.tolerance)
+          .put("critical", metric.critical)
+          .object(
+            "baseline",
+            json.object().put("count", baseline.count).put("median", baseline.median),
+          )
+          .object("canary", json.object().put("count", canary.count).put("median", canary.median))
+          .put("p_value", p_value)
+          .put("adjusted_p_value", finding.adjusted_p_value)
+          .put("passed", finding.passed)
+          .finish()
+    }
+  })
+}
+
 // This runs many times, each with a different fault: a crash, a power loss, a full disk or a failed
 // sync, at each write and sync in turn.
 test "whatever fails, an accepted analysis gets its verdict, and a retry doesn't add another"
@@ -391,6 +481,12 @@ test "a watcher is cut off before the verdict if they leave the team" with scena
   })
 }
 
+// The next test tries each word of its scene in each route, so this has few.
+fn tiny_plan(release: Str) -> Text {
+  metric = Metric { name: "m", weight: 1, bad_direction: :increase, tolerance: 1.0, critical: true }
+  plan([as_json(metric, Samples { baseline: [1.0, 1.0, 1.0], canary: [1.0, 1.0, 1.0] })], release)
+}
+
 test "an outsider can't tell that a team has an analysis" with scenarios {
   set_time_limit(5m)
   two_worlds.run(with_server, worlds => {
@@ -398,14 +494,14 @@ test "an outsider can't tell that a team has an analysis" with scenarios {
     (team, own) = (new_team(ann), new_team(bo, "Search"))
     (pipeline, _) = new_pipeline(bo, own)
     secret = worlds.secretly(owner: ann, outsiders: [bo, pipeline, anonymous()], () => {
-      reply = ann.post("{team}/analyses", marginal_plan("secret"))
+      reply = ann.post("{team}/analyses", tiny_plan("secret"))
       wait(1s)
       reply
     })
 
     _ = bo.get("{team}/analyses/{secret.text_at("id")}/events")
     for client in [bo, pipeline, anonymous()] { _ = client.delete("{team}/members/{id_of("ann")}") }
-    _ = finished(bo, submit(bo, own, marginal_plan()))
+    _ = finished(bo, submit(bo, own, tiny_plan("v1")))
     worlds.also_get(["{own}/analyses?limit=1"])
   })
 }
