@@ -12,9 +12,10 @@ SPEC.md leaves these open. Each has the answer that the program goes by until th
 2. The score lies between 0 and 100, and is the passing metrics' share of the weight.
 3. Holm-adjusted p-values never exceed one, and never decrease in the order the metrics were tested.
 4. Tied samples share the average of their ranks, and each metric's doubled ranks add up to exactly n(n+1).
-5. An analysis that was accepted gets its verdict, even after a crash, and that verdict never changes.
-6. Nobody outside a team sees or changes its analyses.
+5. An analysis that was accepted gets its verdict, even after a crash, and that verdict never changes. Until then it has a job, and a stored upload for each metric still to be compared.
+6. Nobody outside a team sees or changes its analyses, or can tell that one exists.
 7. One team's backlog doesn't hold up another team's analysis.
+8. `failed_metrics` names exactly the metrics that failed, and `vetoed_by` the critical ones among them.
 
 ## Other rules
 **The test**

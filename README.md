@@ -55,20 +55,40 @@ A team's key works only on the routes marked \*. Lists of teams and analyses tak
 Every field of a metric is required. `bad_direction` is `increase`, `decrease` or `either`, and `tolerance` is in the metric's own unit. A plan may also have `"thresholds": {"alpha": 0.05, "pass_score": 95, "marginal_score": 75}`, which are the defaults. A metric fails if its adjusted p-value is at most `alpha`. NOTES.md has the limits and the details of the test.
 
 ## What's proved
+The proofs are about calls that return, and take Stet's libraries, such as the store, as given.
+
+**Scoring**
 - Tied samples share the average of their ranks, and the doubled ranks add up to exactly n(n+1).
+- When a parsed plan is accepted, its metrics and samples are passed on unchanged. Its names differ, some metric has weight, and each has enough samples for the worst canary to fail it at the plan's own `alpha`. The worst canary's p-value is only tested, and so is that a good plan is accepted.
+- A metric is tested with its own direction and tolerance, and each side's count and median come from its own samples. Working out the p-value and the median is only tested.
 - Each metric's comparison is judged once, smallest p-value first. The adjusted p-values are exactly Holm's, never exceed one and never decrease, and a metric fails exactly when its own is at most `alpha`.
 - The score is the passing metrics' share of the weight, rounded down to a hundredth, and lies between 0 and 100.
 - A critical metric that fails makes the verdict fail. Otherwise the verdict follows the score's thresholds.
 - If no metric's p-value is as low as `alpha`, the release passes with 100. If a critical one's is at most `alpha` divided by the number of metrics, it fails.
-- A team's stored rows are read only for its members, its keys and the background workers. That takes sign-in, and the lookups of a member's or a key's team, as given. Those lookups are only tested.
+- An analysis is shown as it was judged. `failed_metrics` names exactly the metrics that failed, and `vetoed_by` exactly the critical ones among them. With a veto the verdict is `fail`, and without one it follows the score. Writing that as JSON is only tested.
+
+**Stored data, for every route and job**
+- An analysis has a stored upload for each metric that's still to be compared, and there are no other uploads.
+- A finished analysis is never edited, though it can be deleted.
+- A row belongs to the team in its key, and a deleted team or analysis leaves no analyses or uploads behind.
+
+**Access**
+- A team's stored rows are read only for its members, its keys, the background workers and the rules that check each save. Its members and keys always pass that check.
+- Looking up one analysis, to show or to watch it, gives an outsider the same refusal whether it exists or not, and whatever it holds. For lists and the other routes, that's only tested.
+- Both take sign-in, and the lookups of a member's or a key's team, as given. Those lookups are only tested.
 
 ## What's checked at every save
-Only a team and the workers can change its analyses, a finished analysis is never edited, and a deleted team or analysis leaves no rows behind.
+- Only its members can change a team. Only they, its keys and the workers can change its analyses, and only the workers can edit one.
+- A stored upload is never edited.
+- When a team's analyses change, it has at least as many jobs as it has analyses pending. A job can't end while its analysis has a metric to compare. That each job is for the right analysis is only tested.
+- The limits of 10,000 analyses and 100 teams.
 
 ## What's only tested
-- The p-values themselves, against published examples and the textbook's formula, and the rate of false alarms when the canary is the same as the baseline.
+- The exact p-values, against published examples and a plain count of all splits: every case of up to eight samples, random ones of up to ten a side, and small canaries beside large baselines that have three values.
+- The approximate p-values, against published examples and the textbook's formula, and for error counts against the exact ones. They can still be well off far out in the tail, when a small canary has a large baseline. In trials they were up to 1.5 times too low for error counts, 10 times too low where most samples tied with others on both sides of them, and 140 times too high for 5 samples against 1,000.
+- The rate of false alarms when the canary is the same as the baseline.
 - That a plan is accepted only if a canary that's worse in every sample would fail it.
-- That the uploaded plan and samples reach the scoring unchanged, and that replies show what was judged.
+- That a plan gets the reply that scoring it directly would give, through the JSON, the handlers, the store and the workers.
 - That an accepted analysis gets its verdict through crashes, power failures and a full disk.
-- That teams take turns on the workers, and that no route lets one team see or change another's data.
+- That teams take turns on the workers, and that no route lets one team see or change another's data, or tell that it has an analysis. The time that a reply takes isn't compared.
 - The largest uploads, on the built server. A million samples are scored in about a second.
