@@ -30,7 +30,7 @@ pub AnalysisIndexes is store.Indexes<(Text, Text), Private<Analysis>> {
 }
 
 // Each row's owner is its team. Any module can find, count, save and remove a `Private` row, but
-// can only look inside one through access.stet.
+// only access.stet and the rules below can look inside one.
 pub type State {
   pub teams: store.Table<Text, Private<Team>, store.InMemory, TeamIndexes> = store.Table(),
 
