@@ -105,3 +105,26 @@ test "a canary that's the same as its baseline raises an alarm in no more than a
 
   expect alarms <= 29  // That's the 20 that are due, and two standard deviations.
 }
+
+// Judges a critical metric with these samples, in a plan whose 39 other metrics haven't changed.
+fn verdict_among_forty(baseline: [Int], canary: [Int]) -> Verdict {
+  samples = Samples {
+    baseline: baseline.map(value => Sample(F64(value))),
+    canary: canary.map(value => Sample(F64(value))),
+  }
+
+  others = List.filled(39, with_p(metric("other", 1), 0.5))
+  judge([compare(metric("m", 1, critical: true), samples)] + others, Thresholds {}).verdict
+}
+
+test "one spike in a large baseline doesn't hide a canary that's far slower" {
+  // The true chance is 4 splits of 4.5 billion.
+  baseline = List.filled_by(2999, i => 10_000 + i) + [500_000]
+  expect verdict_among_forty(baseline, [100_000, 100_001, 100_002]) is :fail
+}
+
+test "a few samples either side of the usual value don't raise a false alarm" {
+  // The true chance is 0.003, which is to be expected of one metric in 40.
+  baseline = List.filled(2909, 0) + List.filled_by(91, i => i - 45)
+  expect verdict_among_forty(baseline, [-40, 0, 0, 0, 0, 8, 33, 45]) is :pass
+}
