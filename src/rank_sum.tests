@@ -278,3 +278,48 @@ test "where it approximates an alarm on an error count, the true chance is at mo
 fn errors(edit rng: random.Rng, count: Int, percent: Int) -> List<F64> {
   List.filled_by(count, _ => if rng.below(100) < percent { F64(1 + rng.below(9)) } else { 0.0 })
 }
+
+type Shape = smooth | levels | rare_errors | usual_in_middle | usual_at_top | timeouts
+
+// Returns the sample that's worse than `share` of a baseline of this shape, in which `odd` of the
+// samples aren't at the usual value, and there are up to `levels` other values on each side of it.
+fn sample_at(share: F64, shape: Shape, odd: F64, levels: F64) -> F64 {
+  (above, below) = (max(0.0, share - 1.0 + odd) / odd, max(0.0, odd - share) / odd)
+  match shape {
+    :smooth => share
+    :levels => (share * levels).floor()
+    :rare_errors => (above * levels).ceil()
+    :usual_in_middle => (above * levels).ceil() - (below * levels).ceil()
+    :usual_at_top => -(below * levels).ceil()
+    :timeouts => min(share, 1.0 - odd)
+  }
+}
+
+// Returns a baseline, and a canary that's anything from the same to far worse.
+fn any_samples(edit rng: random.Rng, shape: Shape, sizes: (Int, Int)) -> Samples {
+  (odd, levels) = ([0.01, 0.03, 0.1, 0.3][rng.below(4)], [3.0, 9.0, 1e6][rng.below(3)])
+  (worse, strays) = (300.0.pow(rng.float()), [0.0, 0.2, 0.5][rng.below(3)])
+  baseline = List.filled_by(sizes.0, _ => rng.float())
+  canary = List.filled_by(sizes.1, _ => {
+    if rng.float() < strays { rng.float() } else { rng.float().pow(1.0 / worse) }
+  })
+
+  samples_of(
+    baseline.map(share => sample_at(share, shape, odd, levels)),
+    canary.map(share => sample_at(share, shape, odd, levels)),
+  )
+}
+
+// A verdict can turn on a p-value as low as 0.000000005, so what matters is the ratio. One that's
+// too high hides a regression, and one that's too low raises a false alarm.
+test "whatever the samples' shape, the approximation is near the true chance, however small" {
+  set_time_limit(120s)
+  (shape, sizes) = (each(Shape.all), each((1000, 2), (600, 3), (200, 6), (60, 12), (22, 18)))
+  var rng = random.new(1)
+  for _ in 0..15 {
+    samples = any_samples(edit rng, shape, sizes)
+    counted = F64(p_value(samples, :increase, 0.0, max_steps: 1 << 40))
+    found = F64(p_value(samples, :increase, 0.0, max_steps: 0))
+    expect counted / 1.5 - 1e-12 <= found <= counted * 3.0 + 1e-12
+  }
+}
