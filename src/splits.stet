@@ -49,7 +49,7 @@ pub fn chance_of_reaching(ascending: [Int], count: Int, target: Int, max_steps: 
 }
 
 // Returns the sum of the first 0, 1, 2 and so on.
-fn running_totals(numbers: [Int]) -> List<Int> {
+pub fn running_totals(numbers: [Int]) -> List<Int> {
   var totals: List<Int> = [0]
   for at, number in numbers { totals.push(totals[at] + number) }
   totals
