@@ -126,15 +126,17 @@ fn toss(bands: [Band], top: F64, slope: F64) -> List<Coins> {
 fn softplus(x: F64) -> F64 { max(x, 0.0) + (-x.abs()).exp().log1p() }
 
 // Returns where a rising function crosses 0, between `from` and `to`. `f` returns its value and its
-// derivative. This is Newton's method, which halves the range instead if it would leave it.
+// derivative. This is Newton's method, which can go back and forth for ever on an S-shaped curve.
+// So it halves the range instead, unless the move stays inside and is under half of the last.
 fn solve(from: F64, to: F64, f: fn(F64) -> (F64, F64)) -> F64 {
-  var low = from, high = to, x = from
-  for _ in 0..100 {
+  var low = from, high = to, x = from, last_move = 2.0 * (to - from)
+  while last_move > 1e-10 * x.abs() + 1e-18 {
     (value, derivative) = f(x)
     if value < 0.0 { low = x } else { high = x }
     newton = x - value / derivative
-    next = if low <= newton <= high { newton } else { (low + high) / 2.0 }
-    if (next - x).abs() <= 1e-10 * x.abs() { return next }
+    is_useful = low <= newton <= high and (newton - x).abs() <= last_move / 2.0
+    next = if is_useful { newton } else { (low + high) / 2.0 }
+    last_move = (next - x).abs()
     x = next
   }
 

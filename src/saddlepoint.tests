@@ -68,3 +68,13 @@ test "any draws have a chance from 0 to 1" (a: Runs, b: Runs, counts: (u8, u8), 
   (least, most) = (draws.sum(draw => draw.least()), draws.sum(draw => draw.most()))
   expect 0.0 <= chance_of_reaching(draws, most - Int(shortfall) % (most - least + 1)) <= 1.0
 }
+
+test "the search ends even where Newton's method goes back and forth" {
+  (low, high) = (
+    Group(List.filled(12, 0) + List.filled_by(12, at => 17 + at)),
+    Group(List.filled_by(294, at => 2 * at) + [603] + List.filled(12, 629)),
+  )
+
+  draws = [Draw { group: low, count: 1 }, Draw { group: high, count: 30 }]
+  expect 0.0 <= chance_of_reaching(draws, draws.sum(draw => draw.most()) - 14) < 1e-30
+}
