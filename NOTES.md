@@ -21,7 +21,7 @@ SPEC.md leaves these open. Each has the answer that the program goes by until th
 **The test**
 - It's one-sided, with the baseline moved by the tolerance in the bad direction. For `either`, the smaller of the two p-values is doubled.
 - The p-value is exact, as the share of all splits of the pooled samples that are at least as bad, if the two sides don't overlap or the splits can be counted in about a millisecond. They can with up to ten samples on each side, usually with up to 20, and often with many more that are mostly tied.
-- Otherwise it comes from the normal approximation, corrected for ties and continuity. It may then be higher than a statistics package's, since it allows for skew and is never under the chance of the very split that was seen.
+- Otherwise it's estimated by the saddlepoint method, which allows for ties. It can differ a lot from a statistics package's normal approximation, which is far from the true chance when one side is small or most samples tie.
 - Samples and tolerances lie within ±1e18. They're compared as decimals, exactly as written up to 15 significant digits, and digits past the 18th decimal place are dropped.
 - P-values are rounded to 12 places before they're adjusted. `alpha` is from 0.000001 to 0.5.
 - "The order the metrics were tested" is Holm's: smallest p-value first, with ties in the plan's order. A finished analysis lists its metrics that way. A pending one lists those compared so far in the plan's order, with no adjusted p-value yet.

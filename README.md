@@ -85,7 +85,7 @@ The proofs are about calls that return, and take Stet's libraries, such as the s
 
 ## What's only tested
 - The exact p-values, against published examples and a plain count of all splits: every case of up to eight samples, random ones of up to ten a side, and small canaries beside large baselines that have three values.
-- The approximate p-values, against published examples and the textbook's formula, and for error counts against the exact ones. They can still be well off far out in the tail, when a small canary has a large baseline. In trials they were up to 1.5 times too low for error counts, 10 times too low where most samples tied with others on both sides of them, and 140 times too high for 5 samples against 1,000.
+- The estimated p-values, against the exact ones for samples of many shapes, and against the textbook's formula for large ones. In 10,000 trials, with true values down to 0.000000001, they were never out by more than a factor of 1.4. So a metric that's very near its limit can still fall on the wrong side.
 - The rate of false alarms when the canary is the same as the baseline.
 - That a plan is accepted only if a canary that's worse in every sample would fail it.
 - That a plan gets the reply that scoring it directly would give, through the JSON, the handlers, the store and the workers.

@@ -1,5 +1,6 @@
 // The Wilcoxon rank-sum (Mann-Whitney) test of one metric, which asks whether the canary is worse
 // than the baseline by more than a tolerance.
+import ./estimate
 import ./ranks
 import ./splits { ln_choose, ln_factorial }
 
@@ -76,36 +77,11 @@ fn p_of_exceeding(high: [i128], low: [i128], margin: i128, max_steps: Int) -> F6
 
 // Takes the doubled ranks of each side and of their pool, all in ascending order.
 fn approximate_p(high: [Int], low: [Int], pool: [Int]) -> F64 {
-  deviations = (high + low).map(rank => F64(rank - (pool.size + 1)))
-  if deviations.all(deviation => deviation == 0.0) { return 1.0 }  // Every sample is the same.
-
-  // These are the moments of `high`'s rank sum over all of the ways to split the pool, ties and
-  // all.
-  (m, n, total) = (F64(high.size), F64(low.size), F64(pool.size))
-  spread = m * n / (total * (total - 1.0))
-  variance = spread * deviations.sum(deviation => deviation.powi(2))
-  lean = if m == n { 0.0 } else { (n - m) / (total - 2.0) }
-  skewness = lean * spread * deviations.sum(deviation => deviation.powi(3)) / variance.pow(1.5)
-
-  // The continuity correction is half of a rank, which is 1 in doubled ranks.
-  z = (deviations[..high.size].sum() - 1.0) / variance.sqrt()
-
-  // Where most samples tie, as error counts do at 0, the normal curve alone gives p-values that are
-  // far too low. So allow for the skew, and for the chance of the very split that was seen, which
-  // the true p-value can't be under.
+  // The true p-value can't be under the chance of the very split that was seen. The estimate can,
+  // where nearly all of `high` ties at the top.
   chance = (ln_orderings(high) + ln_orderings(low) - ln_orderings(pool)).exp()
-  max(normal_tail(allow_for_skew(z, skewness)), chance)
+  max(estimate.chance_of_reaching(pool, high.size, high.sum()), chance)
 }
-
-// Lowers z if the upper tail is the long one. This is Wilson and Hilferty's transformation,
-// arranged so that it doesn't divide by the skewness.
-fn allow_for_skew(z: F64, skewness: F64) -> F64 {
-  if z <= 0.0 or skewness <= 0.0 { return z }
-  root = (1.0 + skewness * z / 2.0).cbrt()
-  min(z, 3.0 * z / (root * root + root + 1.0) + skewness / 6.0)
-}
-
-fn normal_tail(z: F64) -> F64 { (z / 2.0.sqrt()).erfc() / 2.0 }
 
 // Returns the logarithm of the number of different orders in which these values could come.
 fn ln_orderings(ascending: [Int]) -> F64 {

@@ -9,26 +9,21 @@ fn p_of(baseline: [F64], canary: [F64], bad: Direction, tolerance: Tolerance = 0
 }
 
 // With no steps to count in, it has to approximate.
-fn approximate_p_of(
-  baseline: [F64],
-  canary: [F64],
-  bad: Direction,
-  tolerance: Tolerance = 0.0,
-) -> F64 {
-  F64(p_value(samples_of(baseline, canary), bad, tolerance, max_steps: 0))
+fn approximate_p_of(baseline: [F64], canary: [F64], bad: Direction) -> F64 {
+  F64(p_value(samples_of(baseline, canary), bad, 0.0, max_steps: 0))
 }
 
 test "it agrees with published examples" {
-  // From Hollander and Wolfe, as in the manual of R's wilcox.test, exact and not.
+  // From Hollander and Wolfe, as in the manual of R's wilcox.test.
   x = [0.80, 0.83, 1.89, 1.04, 1.45, 1.38, 1.91, 1.64, 0.73, 1.46]
   y = [1.15, 0.88, 0.90, 0.74, 1.21]
   expect p_of(y, x, :increase).is_near(0.1272, 1e-4)
-  expect approximate_p_of(y, x, :increase).is_near(0.1223, 1e-4)
+  expect approximate_p_of(y, x, :increase).is_near(0.1272, 1e-3)
 
-  // From the manual of SciPy's mannwhitneyu, with the methods "exact" and "asymptotic".
+  // From the manual of SciPy's mannwhitneyu, with the method "exact".
   (females, males) = ([20.0, 11.0, 17.0, 12.0], [19.0, 22.0, 16.0, 29.0, 24.0])
   expect p_of(females, males, :either).is_near(0.1111111111111111, 1e-11)
-  expect approximate_p_of(females, males, :either).is_near(0.11134688653314041, 1e-11)
+  expect approximate_p_of(females, males, :either).is_near(0.1111, 3e-3)
 }
 
 test "only a change in the bad direction counts" {
@@ -68,27 +63,10 @@ test "any samples have a p-value" (samples: Samples, bad: Direction, tolerance: 
 fn plain_p(high: [Int], low: [Int]) -> F64 {
   (m, n, total) = (F64(high.size), F64(low.size), F64(high.size + low.size))
   u = F64(high.sum(a => 2 * low.count(b => a > b) + low.count(b => a == b))) / 2.0
-
-  var tie_term = 0.0, cubes = 0.0, chance = 1.0 / choose(high.size + low.size, high.size)
-  for value in Set.of(high + low) {
-    in_high = high.count(a => a == value)
-    tied = in_high + low.count(b => b == value)
-    if F64(tied) == total { return 1.0 }
-    tie_term += F64(tied * tied * tied - tied)
-    chance *= choose(tied, in_high)
-    balance = (high + low).sum(other => (value - other).sign())
-    cubes += F64(tied) * (F64(balance) / 2.0).powi(3)
-  }
-
-  if u == m * n { return chance }  // No other split is as extreme.
-  variance = m * n / 12.0 * (total + 1.0 - tie_term / (total * (total - 1.0)))
-  var z = (u - m * n / 2.0 - 0.5) / variance.sqrt()
-  skew = cubes * m * n * (n - m) / (total * (total - 1.0) * (total - 2.0)) / variance.pow(1.5)
-  if z > 0.0 and skew > 0.0 {
-    z = min(z, 6.0 / skew * ((skew * z / 2.0).log1p() / 3.0).expm1() + skew / 6.0)
-  }
-
-  max(0.5 * (z / 2.0.sqrt()).erfc(), chance)
+  ties = (high + low).sorted().chunks_by(value => value).sum(tie => F64(tie.size.pow(3) - tie.size))
+  variance = m * n / 12.0 * (total + 1.0 - ties / (total * (total - 1.0)))
+  z = (u - m * n / 2.0 - 0.5) / variance.sqrt()
+  0.5 * (z / 2.0.sqrt()).erfc()
 }
 
 fn choose(n: Int, k: Int) -> F64 {
@@ -103,13 +81,17 @@ type Side = List<Tenths> where 1 <= it.size <= 60
 
 fn from_tenths(side: Side) -> List<F64> { side.map(tenths => F64(tenths) / 10.0) }
 
-test "the approximation agrees with the textbook form" (
-  baseline: Side,
-  canary: Side,
+// The textbook's normal curve is only right for many samples, and not far out in the tail.
+test "with many samples, the approximation agrees with the textbook form" (
+  seed: u32,
   bad: Direction,
-  t: Tenths,
 ) {
-  margin = t.abs()
+  var rng = random.new(seed)
+  spread = [100, 1000, 100_000][rng.below(3)]
+  (margin, shift) = (rng.below(spread / 50), rng.below(spread / 10) - spread / 20)
+  baseline = List.filled_by(400 + rng.below(200), _ => rng.below(spread))
+  canary = List.filled_by(400 + rng.below(200), _ => rng.below(spread) + shift)
+
   up = plain_p(canary, baseline.map(value => value + margin))
   down = plain_p(baseline.map(value => value - margin), canary)
   expected = match bad {
@@ -118,8 +100,8 @@ test "the approximation agrees with the textbook form" (
     :either => min(1.0, 2.0 * min(up, down))
   }
 
-  found = approximate_p_of(from_tenths(baseline), from_tenths(canary), bad, F64(margin) / 10.0)
-  expect (found - expected).abs() < 1e-10
+  found = p_of(floats(baseline), floats(canary), bad, F64(margin))
+  expect (found - expected).abs() <= 0.02 * max(expected, 0.001)
 }
 
 test "the worst canary's p-value is that of two sides that don't overlap" {
@@ -134,7 +116,7 @@ test "ties don't hide a canary that's worse in every sample" (baseline: Side, ca
   expect p_value(samples, :increase, 1.0) <= p_value_of_worst_canary(samples, :increase)
 }
 
-test "nor do they where allowing for skew would raise the p-value" {
+test "nor do they where the ties skew the ranks" {
   samples = samples_of([1.0, -1.0, -4.0, -4.0, -3.0, 0.0, -2.0], [10.0, 11.0])
   expect p_value(samples, :increase, 0.0) == 0.027777777778  // That's 1 split of 36.
   expect p_value_of_worst_canary(samples, :increase) == 0.027777777778
@@ -242,7 +224,17 @@ test "with a small canary and three values, it's the true chance however large t
   }
 }
 
-// The approximation gave these 0.049, 0.00000002, 0.093 and 0.00017.
+test "with a large canary and three values, the approximation is near the true chance" {
+  baseline = each([1960, 20, 20], [20, 1960, 20], [400, 1200, 400], [700, 600, 700])
+  usual = baseline.map(count => count * 3 / 40)
+  moved = each(1, 3, 8, 15)
+  canary = [usual[0], usual[1], usual[2] + moved]
+  found = approximate_p_of(repeated(baseline), repeated(canary), :increase)
+  truth = true_p_of_counts(canary, baseline)
+  expect truth / 1.5 - 1e-12 <= found <= truth * 1.5 + 1e-12
+}
+
+// The normal curve gave these 0.049, 0.00000002, 0.093 and 0.00017.
 test "ties neither raise a false alarm nor hide a regression" {
   (baseline, canary, expected) = each(
     ([316, 0, 7], [6, 1, 0], 0.159190471226),
@@ -255,7 +247,7 @@ test "ties neither raise a false alarm nor hide a regression" {
 }
 
 // These are too many to count in the usual steps, so this allows more.
-test "where it approximates an alarm on an error count, the true chance is at most half as much again" {
+test "where it approximates an alarm on an error count, it's within half as much again of the true chance" {
   var rng = random.new(1), approximated = 0
   (baseline_size, canary_size) = each((300, 30), (1000, 20), (500, 50))
   for _ in 0..40 {
@@ -268,7 +260,7 @@ test "where it approximates an alarm on an error count, the true chance is at mo
     found = F64(p_value(samples, :increase, 0.0))
     if found > 0.05 { continue }
     counted = F64(p_value(samples, :increase, 0.0, max_steps: 1 << 40))
-    expect found / 10.0 <= counted <= found * 1.5
+    expect found / 1.5 <= counted <= found * 1.5
     if counted != found { approximated += 1 }
   }
 
@@ -314,7 +306,8 @@ fn any_samples(edit rng: random.Rng, shape: Shape, sizes: (Int, Int)) -> Samples
 // too high hides a regression, and one that's too low raises a false alarm.
 test "whatever the samples' shape, the approximation is near the true chance, however small" {
   set_time_limit(120s)
-  (shape, sizes) = (each(Shape.all), each((1000, 2), (600, 3), (200, 6), (60, 12), (22, 18)))
+  (shape, sizes) =
+    (each(Shape.all), each((1000, 2), (600, 3), (200, 6), (60, 12), (22, 18), (4, 200)))
   var rng = random.new(1)
   for _ in 0..15 {
     samples = any_samples(edit rng, shape, sizes)

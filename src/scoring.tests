@@ -118,7 +118,7 @@ fn verdict_among_forty(baseline: [Int], canary: [Int]) -> Verdict {
 }
 
 test "one spike in a large baseline doesn't hide a canary that's far slower" {
-  // The true chance is 4 splits of 4.5 billion.
+  // The true chance is 7 splits of 4.5 billion.
   baseline = List.filled_by(2999, i => 10_000 + i) + [500_000]
   expect verdict_among_forty(baseline, [100_000, 100_001, 100_002]) is :fail
 }
