@@ -7,11 +7,12 @@ pub fn chance_of_reaching(ascending: [Int], count: Int, target: Int) -> F64 {
   require 0 < count < ascending.size
 
   // It's most accurate for the smaller side, whose sum is low just when the other's is high.
-  if 2 * count > ascending.size {
-    mirrored = ascending.reversed().map(rank => -rank)
-    return chance_of_reaching(mirrored, ascending.size - count, target - ascending.sum())
-  }
+  if 2 * count <= ascending.size { return chance_for_smaller_side(ascending, count, target) }
+  mirrored = ascending.reversed().map(rank => -rank)
+  chance_for_smaller_side(mirrored, ascending.size - count, target - ascending.sum())
+}
 
+fn chance_for_smaller_side(ascending: [Int], count: Int, target: Int) -> F64 {
   pool = Group(ascending)
   smooth = saddlepoint.chance_of_reaching([Draw { group: pool, count }], target)
   chance_by_lumps(ascending, count, target, negligible: smooth / 10_000.0) else smooth
