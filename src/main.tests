@@ -411,6 +411,32 @@ test "a key ends when it's revoked, its creator leaves or its team is deleted" w
   })
 }
 
+test "a team with many analyses can be deleted, and leaves nothing behind even after a crash"
+    with scenarios {
+  with_server(() => {
+    (ann, bo) = (sign_up("ann"), sign_up("bo"))
+    (team, other) = (new_team(ann), new_team(bo))
+    (pipeline, _) = new_pipeline(ann, team)
+    kept = submit(bo, other, marginal_plan())
+    for _ in 0..40 { _ = finished(ann, submit(ann, team, long_plan(1))) }
+
+    // Most of these are still pending when the team goes.
+    set_disk_fault(:slow(100ms))
+    _ = tasks.map_index(30, _ => submit(pipeline, team, long_plan(10)))
+    expect ann.delete(each(team, Text("/me"))).status() == 204
+    expect becomes_true(2s, () => pipeline.get("{team}/analyses").status() == 401)
+    expect ann.get("{team}/analyses").status() is 401 | 404
+    if each(true, false) {
+      kill()
+      start([])
+    }
+
+    wait(1m)
+    expect stored_rows("teams").size == 1 and stored_rows("analyses").size == 1
+    expect stored_rows("uploads").is_empty() and bo.get(kept).text_at("verdict") == "marginal"
+  })
+}
+
 test "an old session needs the password to create a key or delete the account" with scenarios {
   with_server(() => {
     ann = sign_up("ann")

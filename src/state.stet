@@ -57,6 +57,9 @@ pub Scorings is jobs.Queue {
   Value = AnalysisId
 }
 
+// Deleting this many of the largest analyses takes about a sixth of a second.
+pub const max_deleted_at_once = 20
+
 // The user that the workers' changes are made for. No account or key has this id.
 pub const scorer: Str = "scorer"
 
@@ -153,6 +156,11 @@ pub State is saved_state.Stored {
 
     kept_nothing_left = tx.keeps_rule("what's deleted leaves no rows behind", nothing_left)
     proved require kept_nothing_left
+
+    // A change that takes over a second is refused, however often it's tried.
+    is_small = before.analyses.size() - analyses.size() <= max_deleted_at_once
+    kept_small = tx.keeps_rule("a change deletes at most 20 analyses", is_small)
+    proved require kept_small
 
     // Scoring goes on for as long as there are uploads, so a missing one would leave an analysis
     // pending for good.

@@ -151,6 +151,17 @@ test "a team has at most 10,000 analyses" {
     == "The team has too many analyses. Delete some old ones."
 }
 
+test "a change deletes at most 20 analyses" {
+  var before = State {}, tx = saved_state.fake_tx("ann", Moment.epoch())
+  put_team(edit before, "red", "ann")
+  add_finished(edit before, 21)
+  (count, rule) = each((20, none), (21, some("a change deletes at most 20 analyses")))
+  var after = copy before
+  for i in 0..count { remove_analysis(edit after, "{i}") }
+  saved_state.run_rules(before, after, edit tx)
+  expect tx.broken_rule.map(broken => "{broken.text()}") == rule
+}
+
 test "a row belongs to the team in its key" {
   rule = "a row belongs to the team in its key"
   team = Team { name: "Team", creator: "ann", members: ["ann"] }
