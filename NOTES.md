@@ -36,7 +36,8 @@ SPEC.md leaves these open. Each has the answer that the program goes by until th
 **Teams**
 - Anyone may sign up and create a team. Someone else's team or analysis gets 404.
 - The last member can't leave, but can delete the team. Deleting an account deletes the teams that it was alone in.
-- When a member leaves a team or deletes their account, the keys that they created for it are revoked.
+- Deleting a team ends everyone's access at once. Its analyses are erased in the background, within seconds.
+- When a member leaves a team, the keys that they created for it are revoked. Deleting their account does that a moment after the reply.
 - Ten minutes after logging in, creating a key or deleting the account needs the `password` too.
 
 **Limits**

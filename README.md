@@ -70,7 +70,8 @@ The proofs are about calls that return, and take Stet's libraries, such as the s
 **Stored data, for every route and job**
 - An analysis has a stored upload for each metric that's still to be compared, and there are no other uploads.
 - A finished analysis is never edited, though it can be deleted.
-- A row belongs to the team in its key, and a deleted team or analysis leaves no analyses or uploads behind.
+- A row belongs to the team in its key. A deleted analysis leaves no uploads behind, and a deleted team is erased only after all of its analyses.
+- One change deletes at most 20 analyses, so a large team is erased in batches. That the batches go on to the end is only tested.
 
 **Access**
 - A team's stored rows are read only for its members, its keys, the background workers and the rules that check each save. Its members and keys always pass that check.
@@ -78,7 +79,7 @@ The proofs are about calls that return, and take Stet's libraries, such as the s
 - Both take sign-in, and the lookups of a member's or a key's team, as given. Those lookups are only tested.
 
 ## What's checked at every save
-- Only its members can change a team. Only they, its keys and the workers can change its analyses, and only the workers can edit one.
+- Only its members can change a team, and once it's deleted, it can only be erased. Only they, its keys and the workers can change its analyses, and only the workers can edit one.
 - A stored upload is never edited.
 - When a team's analyses change, it has at least as many jobs as it has analyses pending. A job can't end while its analysis has a metric to compare. That each job is for the right analysis is only tested.
 - The limits of 10,000 analyses and 100 teams.
@@ -91,4 +92,5 @@ The proofs are about calls that return, and take Stet's libraries, such as the s
 - That a plan gets the reply that scoring it directly would give, through the JSON, the handlers, the store and the workers.
 - That an accepted analysis gets its verdict through crashes, power failures and a full disk.
 - That teams take turns on the workers, and that no route lets one team see or change another's data, or tell that it has an analysis. The time that a reply takes isn't compared.
-- The largest uploads, on the built server. A million samples are scored in about a second.
+- The largest uploads, on the built server. A million samples are scored in under two seconds.
+- Deleting the largest team, by slow/full_team.stet, which is run by hand.

@@ -7,6 +7,5 @@ limits src/main.stet
   // `including` lets an operator link a subfolder to another disk, which they name in MORE_DATA.
   may edit ($DATA or data) including $MORE_DATA
   nobody may use saved_state.Tx.skip_proof
-  // A job is only removed once its analysis has finished or gone, or with its whole team.
-  nobody may use jobs.Queue.cancel, jobs.Queue.run_calls
-  only src/teams may use jobs.Queue.remove_for
+  // A job is only removed once its analysis has finished or gone.
+  nobody may use jobs.Queue.cancel, jobs.Queue.remove_for, jobs.Queue.run_calls

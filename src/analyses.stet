@@ -84,8 +84,7 @@ fn show(caller: SignedIn<Text>, request: Request, team: Str, id: Str) -> Details
 fn delete(caller: SignedIn<Text>, request: Request, team: Str, id: Str) -> Response {
   database.write(request, caller, (state, tx) => {
     _ = access.writer_for(state, tx, team).open(state.analyses.get((team, id)))
-    state.analyses.remove((team, id))
-    _ = state.uploads.remove_range(:under((team, id)))
+    state.remove_analysis(team, id)
     http.empty(204)
   })
 }

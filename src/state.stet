@@ -10,14 +10,19 @@ import ./analysis { Analysis }
 import ./submission { Upload }
 
 pub type TeamName = Text where 1 <= it.size <= 200
-pub data Team { name: TeamName, creator: Text, members: List<Text> }
 
-pub data TeamIndexes { member: store.Index<Text>, creator: store.Index<Text> }
+// A deleted team's row stays, with no members, until the last of its analyses has been erased.
+// `erase_at` is when the next batch of those is due.
+pub data Team { name: TeamName, creator: Text, members: List<Text>, erase_at: Moment? = none }
+
+pub data TeamIndexes { member: store.Index<Text>, creator: store.Index<Text>, erase: store.Due }
 
 pub TeamIndexes is store.Indexes<Text, Private<Team>> {
   fn add_keys(edit self, _id: Text, stored: Private<Team>) {
     for member in stored.read_for_index(@member).members { @member.add(member) }
-    @creator.add(stored.read_for_index(@creator).creator)
+    team = stored.read_for_index(@creator)
+    if team.erase_at is none { @creator.add(team.creator) }
+    @erase.add(team.erase_at)
   }
 }
 
@@ -60,7 +65,7 @@ pub Scorings is jobs.Queue {
 // Deleting this many of the largest analyses takes about a sixth of a second.
 pub const max_deleted_at_once = 20
 
-// The user that the workers' changes are made for. No account or key has this id.
+// The user that background changes are made for. No account or key has this id.
 pub const scorer: Str = "scorer"
 
 pub fn State.is_member(self, member: Str, team: Str) -> Bool {
@@ -76,6 +81,26 @@ pub fn State.add_uploads(edit self, team: Str, id: Str, uploads: [Upload]) {
     }
 
     @uploads.insert((team, id, position), Private(team, upload))
+  }
+}
+
+pub fn State.remove_analysis(edit self, team: Str, id: Str) {
+  @analyses.remove((team, id))
+  _ = @uploads.remove_range(:under((team, id)))
+}
+
+// Removes as many of a team's analyses as one change may. The newest go first, so that any scoring
+// stops soon.
+pub fn State.remove_some_analyses(edit self, team: Str) {
+  claim (old @analyses).size() - @analyses.size() <= max_deleted_at_once
+  claim if (old self).is_valid() { @is_valid() }
+
+  keys = @analyses.all().under(team).reversed().limit(max_deleted_at_once).keys()
+  for done, (_, id) in keys {
+    invariant (old @analyses).size() - @analyses.size() <= done
+    invariant if (old self).is_valid() { @is_valid() }
+
+    @remove_analysis(team, id)
   }
 }
 
@@ -109,11 +134,14 @@ pub State is saved_state.Stored {
     // A new table won't compile until it's listed here.
     State { teams, analyses, uploads } = after
 
-    only_members = teams.all_changes(before.teams, (id, old_team, _) => {
-      if old_team is none {
-        after.is_member(tx.user_id, id)
-      } else {
+    only_members = teams.all_changes(before.teams, (id, old_team, new_team) => {
+      stored = old_team else return after.is_member(tx.user_id, id)
+      if stored.read(private_rows.read_as(id))?.erase_at is none {
         before.is_member(tx.user_id, id)
+      } else {
+        // Once it's deleted, it can only be erased.
+        tx.user_id == scorer
+          and (new_team?.read(private_rows.read_as(id))?.members.is_empty() else true)
       }
     })
 

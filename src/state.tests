@@ -69,9 +69,21 @@ test "only its members can change a team" {
   rule = "only its members can change a team"
   expect is_allowed("ann", state => put_team(edit state, "red", "bo"))
   expect is_allowed("bo", state => put_team(edit state, "blue", "bo"))
-  expect broken_rule("bo", delete_red) == rule
+  expect broken_rule(each("bo", scorer), delete_red) == rule
   expect broken_rule("bo", state => put_team(edit state, "red", "bo")) == rule
   expect broken_rule("bo", state => put_team(edit state, "blue", "ann")) == rule
+}
+
+test "a deleted team can only be erased, and only in the background" {
+  team = Team { name: "Team", creator: "ann", members: [], erase_at: Moment.epoch() }
+  var before = State {}
+  before.teams.put("red", Private("red", team))
+
+  (user_id, is_revived) = (each(scorer, "ann"), each(false, true))
+  var after = copy before, tx = saved_state.fake_tx(user_id, Moment.epoch())
+  if is_revived { put_team(edit after, "red", "ann") } else { after.teams.remove("red") }
+  saved_state.run_rules(before, after, edit tx)
+  expect (tx.broken_rule is none) == (user_id == scorer and not is_revived)
 }
 
 test "only its team can change an analysis" {

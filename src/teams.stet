@@ -3,14 +3,14 @@ import error
 import json { Json }
 import server/api_keys
 import server/http { Created, Reply, Request, Response, SignedIn }
-import server/jobs { Queue }
+import server/jobs
 import server/private_rows { Private }
 import server/saved_state { Tx }
 import server/verbs { Verbs }
 import ./access { Viewer }
 import ./paging { Wanted }
 import ./pipeline_keys
-import ./state { database, Scorings, State, Team, TeamName }
+import ./state { database, scorer, State, Team, TeamName }
 
 const max_members = 1000
 
@@ -21,6 +21,17 @@ pub fn add_routes(edit router: http.Router<Text>) {
   router.write("POST /teams/:team/members", add_member)
   router.read("GET /teams/:team/members", list_members)
   router.write("DELETE /teams/:team/members/:member", remove_member)
+
+  database.background(edit router, operator => {
+    jobs.when_due(
+      database,
+      state => state.teams.times(it => it.erase),
+      (state, tx, team) => {
+        tx.act_for(operator, scorer)
+        erase_batch(edit state, edit tx, access.scorer_for(operator, team))
+      },
+    )
+  })
 }
 
 data NewTeam is Json { name: TeamName }
@@ -51,20 +62,33 @@ fn list(caller: SignedIn<Text>, request: Request, wanted: Wanted) -> TeamsRespon
 
 fn delete(caller: SignedIn<Text>, request: Request, team: Str) -> Response {
   database.write(request, caller, (state, tx) => {
-    erase(edit state, edit tx, access.writer_for(state, tx, team))
+    disband(edit state, edit tx, access.writer_for(state, tx, team))
     http.empty(204)
   })
 }
 
-fn erase(edit state: State, edit tx: Tx, viewer: Viewer) {
+// Everyone loses access at once, though a large team's rows take several changes to erase.
+fn disband(edit state: State, edit tx: Tx, viewer: Viewer) {
+  api_keys.revoke_team_keys(edit tx, viewer.team())
+  erase_batch(edit state, edit tx, viewer)
+}
+
+// Erases some of a team's analyses, and then the team if none are left. Otherwise it schedules the
+// next batch. An analysis's job ends by itself once it finds nothing to compare.
+fn erase_batch(edit state: State, edit tx: Tx, viewer: Viewer) {
   // A new table won't compile until it's listed here.
   State { teams: _, analyses: _, uploads: _ } = state
   tx.allow_when_full()
-  state.teams.remove(viewer.team())
-  _ = state.analyses.remove_range(:under(viewer.team()))
-  _ = state.uploads.remove_range(:under(viewer.team()))
-  Scorings {}.remove_for(edit tx, viewer.team())
-  api_keys.revoke_team_keys(edit tx, viewer.team())
+  team = viewer.team()
+  state.remove_some_analyses(team)
+  if state.analyses.count_under(team) == 0 {
+    state.teams.remove(team)
+    return
+  }
+
+  row = viewer.open(state.teams.get(team))
+  erase_at = (row.erase_at else tx.now) + 1ms
+  state.teams.put(team, Private(team, Team { ..row, members: [], erase_at }))
 }
 
 // An account's id can't be guessed, unlike its name, so a stranger can't put someone in a team.
@@ -125,7 +149,7 @@ pub fn leave_one_team(edit state: State, edit tx: Tx, member: Str) -> Bool {
   [team] = state.teams.all_with_key(it => it.member, member).limit(1).keys() else return false
   viewer = access.writer_for(state, tx, team)
   if viewer.open(state.teams.get(team)).members.size == 1 {
-    erase(edit state, edit tx, viewer)
+    disband(edit state, edit tx, viewer)
   } else {
     dismiss(edit state, edit tx, viewer, member)
   }
