@@ -3,9 +3,12 @@
 ## Open questions
 SPEC.md leaves these open. Each has the answer that the program goes by until the owner gives another.
 - **What is a tolerance?** An amount in the metric's own unit, and not a percentage. A metric fails when the test shows that the canary is worse than the baseline by more than that amount.
+- **Should a tolerance hide errors in a metric that's mostly 0?** It does. The tolerance moves every baseline sample, so the canary's zeros then count as better than the baseline's. Against a baseline of all zeros, a canary with errors in 45% of its samples fails at a tolerance of 0, and passes at 0.001. The alternative is to test with no tolerance, and apply it to the difference of the means.
+- **Should a metric fail when it's exactly at `alpha`?** It does, unless rounding lifts it over. A p-value of 1/60 among three metrics is adjusted to 0.050000000001, and passes. The alternative is to allow for the rounding when comparing.
 - **Where do pass, marginal and fail begin?** A plan may say. By default a score of 95 passes, 75 is marginal, and the level of the family of tests is 0.05.
 - **What about a metric with too few samples ever to fail?** The upload is refused, since the metric would pass however bad the canary was.
-- **Who may do what in a team?** There are no roles. Any member may add or remove members and keys, and delete analyses or the team.
+- **Who may do what in a team?** There are no roles. Any member may add or remove members and keys, and delete analyses or the team. They can add anyone whose account's id they know, without asking.
+- **Is the service open to strangers?** It's built as if they can be trusted, since limits and turns go by team, and anyone can sign up and create 100 teams. One full team takes 0.7 GB of memory or more, and once memory is short, everyone's uploads are refused. A backlog in 99 teams held another's analysis up for 9 seconds. The alternative is sign-up by invitation, or limits and turns for each account.
 
 ## Rules that must always hold
 1. A critical metric that fails makes the verdict fail, whatever the score.

@@ -54,6 +54,8 @@ A team's key works only on the routes marked \*. Lists of teams and analyses tak
 
 Every field of a metric is required. `bad_direction` is `increase`, `decrease` or `either`, and `tolerance` is in the metric's own unit. A plan may also have `"thresholds": {"alpha": 0.05, "pass_score": 95, "marginal_score": 75}`, which are the defaults. A metric fails if its adjusted p-value is at most `alpha`. NOTES.md has the limits and the details of the test.
 
+Give a tolerance of 0 to a metric whose samples are mostly the same, such as an error count. With any more, it can't fail until over half of the canary's samples are worse.
+
 ## What's proved
 The proofs are about calls that return, and take Stet's libraries, such as the store, as given.
 
