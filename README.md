@@ -60,14 +60,16 @@ Give a tolerance of 0 to a metric whose samples are mostly the same, such as an 
 The proofs are about calls that return, and take Stet's libraries, such as the store, as given.
 
 **Scoring**
+
+Each step is proved by itself. Reading the JSON, passing one step's answer to the next and writing the reply are only tested. So is working out a metric's p-value, on which every verdict rests.
 - Tied samples share the average of their ranks, and the doubled ranks add up to exactly n(n+1).
 - When a parsed plan is accepted, its metrics and samples are passed on unchanged. Its names differ, some metric has weight, and each has enough samples for the worst canary to fail it at the plan's own `alpha`. The worst canary's p-value is only tested, and so is that a good plan is accepted.
-- A metric is tested with its own direction and tolerance, and each side's count and median come from its own samples. Working out the p-value and the median is only tested.
-- Each metric's comparison is judged once, smallest p-value first. The adjusted p-values are exactly Holm's, never exceed one and never decrease, and a metric fails exactly when its own is at most `alpha`.
+- A metric is tested with its own direction and tolerance, and each side's count and median come from its own samples. Working out the median is only tested.
+- Each metric's comparison is judged once, smallest p-value first. The p-values, rounded to 12 places, are adjusted exactly by Holm's method. The adjusted ones never exceed one and never decrease, and a metric fails exactly when its own is at most `alpha`.
 - The score is the passing metrics' share of the weight, rounded down to a hundredth, and lies between 0 and 100.
 - A critical metric that fails makes the verdict fail. Otherwise the verdict follows the score's thresholds.
 - If no metric's p-value is as low as `alpha`, the release passes with 100. If a critical one's is at most `alpha` divided by the number of metrics, it fails.
-- An analysis is shown as it was judged. `failed_metrics` names exactly the metrics that failed, and `vetoed_by` exactly the critical ones among them. With a veto the verdict is `fail`, and without one it follows the score. Writing that as JSON is only tested.
+- An analysis is shown as it was judged. `failed_metrics` names exactly the metrics that failed, and `vetoed_by` exactly the critical ones among them. With a veto the verdict is `fail`, and without one it follows the score.
 
 **Stored data, for every route and job**
 - An analysis has a stored upload for each metric that's still to be compared, and there are no other uploads.
@@ -76,12 +78,12 @@ The proofs are about calls that return, and take Stet's libraries, such as the s
 - One change deletes at most 20 analyses, so a large team is erased in batches. That the batches go on to the end is only tested.
 
 **Access**
-- A team's stored rows are read only for its members, its keys, the background workers and the rules that check each save. Its members and keys always pass that check.
+- A team's name, member list, analyses and samples are read only for its members, its keys and the server's own work. Its members and keys always pass that check. What a route then does with them is only tested, and so is who can list, create or revoke a team's keys.
 - Looking up one analysis, to show or to watch it, gives an outsider the same refusal whether it exists or not, and whatever it holds. For lists and the other routes, that's only tested.
 - Both take sign-in, and the lookups of a member's or a key's team, as given. Those lookups are only tested.
 
 ## What's checked at every save
-- Only its members can change a team, and once it's deleted, it can only be erased. Only they, its keys and the workers can change its analyses, and only the workers can edit one.
+- Only its members can change a team, and a deleted one can't be brought back. Only its members, its keys and the workers can change its analyses, and only the workers can edit one.
 - A stored upload is never edited.
 - When a team's analyses change, it has at least as many jobs as it has analyses pending. A job can't end while its analysis has a metric to compare. That each job is for the right analysis is only tested.
 - The limits of 10,000 analyses and 100 teams.
