@@ -90,7 +90,7 @@ Each step is proved by itself. Reading the JSON, passing one step's answer to th
 
 ## What's only tested
 - The exact p-values, against published examples and a plain count of all splits: every case of up to eight samples, random ones of up to ten a side, and small canaries beside large baselines that have three values.
-- The estimated p-values, against the exact ones for samples of many shapes, and against the textbook's formula for large ones. In 10,000 trials, with true values down to 0.000000001, they were never out by more than a factor of 1.4. So a metric that's very near its limit can still fall on the wrong side.
+- The estimated p-values, against the exact ones for samples of many shapes, and against the textbook's formula for large ones. In 10,000 trials, with true values down to 0.000000001, no p-value was out by more than a factor of 1.4. That's no guarantee, and a metric that's very near its limit can still fall on the wrong side.
 - The rate of false alarms when the canary is the same as the baseline.
 - That a plan is accepted only if a canary that's worse in every sample would fail it.
 - That a plan gets the reply that scoring it directly would give, through the JSON, the handlers, the store and the workers.
