@@ -8,7 +8,7 @@ SPEC.md leaves these open. Each has the answer that the program goes by until th
 - **Where do pass, marginal and fail begin?** A plan may say. By default a score of 95 passes, 75 is marginal, and the level of the family of tests is 0.05.
 - **What about a metric with too few samples ever to fail?** The upload is refused, since the metric would pass however bad the canary was.
 - **Who may do what in a team?** There are no roles. Any member may add or remove members and keys, and delete analyses or the team. They can add anyone whose account's id they know, without asking.
-- **Is the service open to strangers?** It's built as if they can be trusted, since limits and turns go by team, and anyone can sign up and create 100 teams. One full team takes 0.7 GB of memory or more, and once memory is short, everyone's uploads are refused. A backlog in 99 teams held another's analysis up for 9 seconds. The alternative is sign-up by invitation, or limits and turns for each account.
+- **Is the service open to strangers?** It's built as if they can be trusted, since limits and turns go by team, and anyone can sign up and create 100 teams. One full team can take 1.4 GB of memory, and once memory is short, everyone's uploads are refused. A backlog in 99 teams held another's analysis up for 9 seconds. The alternative is sign-up by invitation, or limits and turns for each account.
 
 ## Rules that must always hold
 1. A critical metric that fails makes the verdict fail, whatever the score.

@@ -1,5 +1,5 @@
 // Fills a team with as many of the widest analyses as it may have, and deletes it. That takes about
-// a quarter of an hour. Run it against a new server:
+// 20 minutes. Run it against a new server:
 //
 //     stet build && DATA=$(mktemp -d) tmp/main &
 //     URL=http://127.0.0.1:8080 stet run slow/full_team.stet
