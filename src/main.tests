@@ -9,7 +9,7 @@ import server/scenarios {
   Reply, TestClient, anonymous, as_user, becomes_true, checkpoint, kill, move_clock, set_disk_fault,
   start, stored_rows, wait,
 }
-import ./rank_sum { Direction, Sample, Samples }
+import ./rank_sum { Direction, Sample, Samples, Tolerance }
 import ./scoring { Alpha, Comparison, Metric, MetricName, Score, Thresholds, Weight }
 
 fn with_server(scenario: fn()) { scenarios.run(main, scenario) }
@@ -249,6 +249,91 @@ fn as_json(metric: Metric, samples: Samples) -> Text {
     .put("baseline", samples.baseline)
     .put("canary", samples.canary)
     .finish()
+}
+
+// Returns a critical metric named "x", with a weight of 1.
+fn critical(bad_direction: Direction, tolerance: Tolerance, samples: Samples) -> Text {
+  as_json(Metric { name: "x", weight: 1, bad_direction, tolerance, critical: true }, samples)
+}
+
+// Returns a baseline that's always at `usual`, and a canary that's at `odd` in some of its samples.
+fn burst(size: Int, usual: Sample, odd_count: Int, odd: Sample) -> Samples {
+  canary = List.filled(odd_count, odd) + List.filled(size - odd_count, usual)
+  Samples { baseline: List.filled(size, usual), canary }
+}
+
+test "a tolerance forgives errors of its own size, and doesn't hide a burst of larger ones"
+    with scenarios {
+  with_server(() => {
+    ann = sign_up("ann")
+    team = new_team(ann)
+    for (bad, samples, p_value, verdict, medians) in [
+      (Direction.increase, burst(60, 0.0, 24, 0.5), "0.000000003316", "fail", ("0", "0")),
+      (Direction.decrease, burst(10, 1.0, 5, 0.5), "0.016253869969", "fail", ("1", "0.75")),
+      (Direction.either, burst(10, 1.0, 5, 0.5), "0.032507739938", "fail", ("1", "0.75")),
+      (Direction.increase, burst(10, 0.0, 5, 0.001), "1.000000000000", "pass", ("0", "0.0005")),
+      (Direction.increase, burst(10, 0.0, 5, 0.0011), "0.016253869969", "fail", ("0", "0.00055")),
+    ] {
+      result = finished(ann, submit(ann, team, plan([critical(bad, 0.001, samples)])))
+      expect result.text_at("verdict") == verdict
+      expect result.json_at("score") == if verdict == "pass" { "100.00" } else { "0.00" }
+      expect result.json_at("vetoed_by") == if verdict == "pass" { "[]" } else { `["x"]` }
+      expect result.json_at("metrics.0.p_value") == p_value
+      expect result.json_at("metrics.0.baseline.median") == medians.0
+      expect result.json_at("metrics.0.canary.median") == medians.1
+    }
+  })
+}
+
+test "a tolerance stops at the baseline's best sample, and leaves the median alone" with scenarios {
+  with_server(() => {
+    ann = sign_up("ann")
+
+    // The canary is tested as 9, 10, 12, 14 and 15.
+    samples = Samples { baseline: [10.0, 11.0, 12.0, 13.0], canary: [9.0, 11.0, 14.0, 16.0, 17.0] }
+    result = finished(ann, submit(ann, new_team(ann), plan([critical(:increase, 2.0, samples)])))
+    expect result.json_at("metrics.0.p_value") == "0.428571428571"
+    expect result.json_at("metrics.0.canary") == `{"count":5,"median":14}`
+    expect result.text_at("verdict") == "pass"
+  })
+}
+
+test "the example in README.md scores 97, and is vetoed by its error rate" with scenarios {
+  with_server(() => {
+    ann = sign_up("ann")
+    latency = as_json(
+      Metric {
+        name: "latency_ms",
+        weight: 97,
+        bad_direction: :increase,
+        tolerance: 5.0,
+        critical: false,
+      },
+      Samples {
+        baseline: [101.0, 98.0, 104.0, 99.0, 102.0, 100.0],
+        canary: [103.0, 101.0, 106.0, 100.0, 104.0, 105.0],
+      },
+    )
+    errors = as_json(
+      Metric {
+        name: "error_rate",
+        weight: 3,
+        bad_direction: :increase,
+        tolerance: 0.001,
+        critical: true,
+      },
+      Samples {
+        baseline: [0.0, 0.001, 0.0, 0.0, 0.002, 0.0],
+        canary: [0.02, 0.031, 0.018, 0.025, 0.04, 0.022],
+      },
+    )
+
+    result = finished(ann, submit(ann, new_team(ann), plan([latency, errors])))
+    expect result.text_at("verdict") == "fail" and result.json_at("score") == "97.00"
+    expect result.json_at("vetoed_by") == `["error_rate"]`
+    expect result.text_at("metrics.1.name") == "latency_ms"
+    expect result.json_at("metrics.1.p_value") == "0.944805194805"
+  })
 }
 
 // The proofs cover each step from a parsed plan to a reply's record. This covers what's between and
