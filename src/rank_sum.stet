@@ -1,6 +1,7 @@
 // The Wilcoxon rank-sum (Mann-Whitney) test of one metric, which asks whether the canary is worse
 // than the baseline by more than a tolerance.
 import ./estimate
+import ./forgive
 import ./ranks
 import ./splits { ln_choose, ln_factorial }
 
@@ -31,12 +32,12 @@ pub fn p_value(
   canary = samples.canary.map(fixed_point).sorted()
   margin = fixed_point(tolerance)
   to_probability(match bad {
-    :increase => p_of_exceeding(canary, baseline, margin, max_steps)
-    :decrease => p_of_exceeding(baseline, canary, margin, max_steps)
+    :increase => p_of_exceeding(forgive.increase(canary, baseline, margin), baseline, max_steps)
+    :decrease => p_of_exceeding(baseline, forgive.decrease(canary, baseline, margin), max_steps)
     :either => {
       2.0 * min(
-        p_of_exceeding(canary, baseline, margin, max_steps),
-        p_of_exceeding(baseline, canary, margin, max_steps),
+        p_of_exceeding(forgive.increase(canary, baseline, margin), baseline, max_steps),
+        p_of_exceeding(baseline, forgive.decrease(canary, baseline, margin), max_steps),
       )
     }
   })
@@ -64,12 +65,11 @@ fn fixed_point(number: Sample) -> i128 {
   units
 }
 
-// Returns the one-sided p-value for "`high` tends to exceed `low` by more than `margin`". Both
-// lists are in ascending order.
-fn p_of_exceeding(high: [i128], low: [i128], margin: i128, max_steps: Int) -> F64 {
-  if high[0] > low[low.size - 1] + margin { return p_of_no_overlap(high.size, low.size) }
+// Returns the one-sided p-value for "`high` tends to exceed `low`". Both are in ascending order.
+fn p_of_exceeding(high: [i128], low: [i128], max_steps: Int) -> F64 {
+  if high[0] > low[low.size - 1] { return p_of_no_overlap(high.size, low.size) }
 
-  pool = ranks.doubled_ranks(high + low.map(value => value + margin))
+  pool = ranks.doubled_ranks(high + low)
   (high_ranks, low_ranks, ascending) = (pool[..high.size], pool[high.size..], pool.sorted())
   splits.chance_of_reaching(ascending, high.size, high_ranks.sum(), max_steps)
     else approximate_p(high_ranks, low_ranks, ascending)

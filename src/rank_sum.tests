@@ -81,6 +81,20 @@ type Side = List<Tenths> where 1 <= it.size <= 60
 
 fn from_tenths(side: Side) -> List<F64> { side.map(tenths => F64(tenths) / 10.0) }
 
+// Moves each of the canary's samples one `step` at a time, as long as the tolerance lasts and some
+// sample of the baseline is still better.
+fn forgiven(canary: [Int], baseline: [Int], tolerance: Int, step: Int) -> List<Int> {
+  best = baseline.max_by(value => value * step) else panic("a baseline has samples")
+  canary.map(sample => {
+    var value = sample
+    for _ in 0..tolerance {
+      if value * step < best * step { value += step }
+    }
+
+    value
+  })
+}
+
 // The textbook's normal curve is only right for many samples, and not far out in the tail.
 test "with many samples, the approximation agrees with the textbook form" (
   seed: u32,
@@ -92,8 +106,8 @@ test "with many samples, the approximation agrees with the textbook form" (
   baseline = List.filled_by(400 + rng.below(200), _ => rng.below(spread))
   canary = List.filled_by(400 + rng.below(200), _ => rng.below(spread) + shift)
 
-  up = plain_p(canary, baseline.map(value => value + margin))
-  down = plain_p(baseline.map(value => value - margin), canary)
+  up = plain_p(forgiven(canary, baseline, margin, step: -1), baseline)
+  down = plain_p(baseline, forgiven(canary, baseline, margin, step: 1))
   expected = match bad {
     :increase => up
     :decrease => down
@@ -178,8 +192,8 @@ test "with up to ten samples a side, it's the true chance for any direction and 
   canary =
     List.filled_by(10 - rng.below(2) * rng.below(10), _ => rng.below(2 * spread) - spread / 2)
 
-  up = true_p(canary, baseline.map(value => value + margin))
-  down = true_p(baseline.map(value => value - margin), canary)
+  up = true_p(forgiven(canary, baseline, margin, step: -1), baseline)
+  down = true_p(baseline, forgiven(canary, baseline, margin, step: 1))
   expected = match bad {
     :increase => up
     :decrease => down
@@ -187,6 +201,19 @@ test "with up to ten samples a side, it's the true chance for any direction and 
   }
 
   expect (p_of(floats(baseline), floats(canary), bad, F64(margin)) - expected).abs() < 1e-12
+}
+
+test "beside a steady baseline, a tolerance only clears the samples that are within it" (
+  seed: u32,
+) {
+  var rng = random.new(seed)
+  (bad, sign) = each((Direction.increase, 1), (Direction.decrease, -1))
+  (usual, tolerance) = (rng.below(200) - 100, 1 + rng.below(5))
+  baseline = List.filled(1 + rng.below(60), F64(usual))
+  excesses = List.filled_by(1 + rng.below(60), _ => rng.below(2) * rng.below(10))
+  canary = excesses.map(excess => F64(usual + sign * excess))
+  cleared = excesses.map(excess => F64(usual + sign * if excess <= tolerance { 0 } else { excess }))
+  expect p_of(baseline, canary, bad, F64(tolerance)) == p_of(baseline, cleared, bad)
 }
 
 // Returns as many zeros, ones and twos as `counts` says.

@@ -1,0 +1,51 @@
+// What a tolerance does to the canary's samples before they're tested against the baseline's.
+
+// For a metric whose higher samples are worse.
+pub fn increase(canary: [i128], baseline: [i128], tolerance: i128) -> List<i128> {
+  require not baseline.is_empty() and tolerance >= 0
+  claim result.size == canary.size
+  claim if canary.is_sorted() { result.is_sorted() }
+
+  // A sample moves by the whole tolerance if there's room, and never further or the other way.
+  claim every at, sample in canary {
+    sample - tolerance <= result[at] <= sample
+      and if baseline.any(usual => usual <= sample - tolerance) { result[at] == sample - tolerance }
+  }
+
+  // A sample counts as better than the whole baseline only if it's as it was uploaded.
+  claim every at, sample in canary {
+    if baseline.all(usual => result[at] < usual) { result[at] == sample }
+  }
+
+  // One that's within the tolerance of the baseline's best counts as no worse than any of them.
+  claim every at, sample in canary {
+    if baseline.all(usual => sample <= usual + tolerance) {
+      baseline.all(usual => result[at] <= usual)
+    }
+  }
+
+  canary.map(sample => sample - tolerance)
+}
+
+// For a metric whose lower samples are worse. Its claims mirror those above.
+pub fn decrease(canary: [i128], baseline: [i128], tolerance: i128) -> List<i128> {
+  require not baseline.is_empty() and tolerance >= 0
+  claim result.size == canary.size
+  claim if canary.is_sorted() { result.is_sorted() }
+  claim every at, sample in canary {
+    sample <= result[at] <= sample + tolerance
+      and if baseline.any(usual => usual >= sample + tolerance) { result[at] == sample + tolerance }
+  }
+
+  claim every at, sample in canary {
+    if baseline.all(usual => result[at] > usual) { result[at] == sample }
+  }
+
+  claim every at, sample in canary {
+    if baseline.all(usual => sample >= usual - tolerance) {
+      baseline.all(usual => result[at] >= usual)
+    }
+  }
+
+  canary.map(sample => sample + tolerance)
+}
