@@ -2,8 +2,6 @@
 
 ## Open questions
 SPEC.md leaves these open. Each has the answer that the program goes by until the owner gives another.
-- **What is a tolerance?** An amount in the metric's own unit, and not a percentage. A metric fails when the test shows that the canary is worse than the baseline by more than that amount.
-- **Should a tolerance hide errors in a metric that's mostly 0?** It does. The tolerance moves every baseline sample, so the canary's zeros then count as better than the baseline's. Against a baseline of all zeros, a canary with errors in 45% of its samples fails at a tolerance of 0, and passes at 0.001. The alternative is to test with no tolerance, and apply it to the difference of the means.
 - **Should a metric fail when it's exactly at `alpha`?** It does, unless rounding lifts it over. A p-value of 1/60 among three metrics is adjusted to 0.050000000001, and passes. The alternative is to allow for the rounding when comparing.
 - **Where do pass, marginal and fail begin?** A plan may say. By default a score of 95 passes, 75 is marginal, and the level of the family of tests is 0.05.
 - **What about a metric with too few samples ever to fail?** The upload is refused, since the metric would pass however bad the canary was.
@@ -19,10 +17,13 @@ SPEC.md leaves these open. Each has the answer that the program goes by until th
 6. Nobody outside a team sees or changes its analyses, or can tell that one exists.
 7. One team's backlog doesn't hold up another team's analysis.
 8. `failed_metrics` names exactly the metrics that failed, and `vetoed_by` the critical ones among them.
+9. A tolerance never makes a canary sample count as better than the baseline's best, unless it really is better.
+10. A canary sample that's worse than the baseline's best by no more than the tolerance never counts as worse than any baseline sample.
 
 ## Other rules
 **The test**
-- It's one-sided, with the baseline moved by the tolerance in the bad direction. For `either`, the smaller of the two p-values is doubled.
+- It's one-sided, and tests the canary, as the tolerance has moved it, against the baseline as it was uploaded. For `either`, each direction is tested in its own way, and the smaller p-value is doubled.
+- The baseline's best sample is its lowest for `increase`, and its highest for `decrease`. A canary sample that's already better isn't moved. Counts and medians come from the samples as uploaded.
 - The p-value is exact, as the share of all splits of the pooled samples that are at least as bad, if the two sides don't overlap or the splits can be counted in about a millisecond. They can with up to ten samples on each side, usually with up to 20, and often with many more that are mostly tied.
 - Otherwise it's estimated by the saddlepoint method, which allows for ties. It can differ a lot from a statistics package's normal approximation, which is far from the true chance when one side is small or most samples tie.
 - Samples and tolerances lie within ±1e18. They're compared as decimals, exactly as written up to 15 significant digits, and digits past the 18th decimal place are dropped.

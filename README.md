@@ -54,7 +54,7 @@ A team's key works only on the routes marked \*. Lists of teams and analyses tak
 
 Every field of a metric is required. `bad_direction` is `increase`, `decrease` or `either`, and `tolerance` is in the metric's own unit. A plan may also have `"thresholds": {"alpha": 0.05, "pass_score": 95, "marginal_score": 75}`, which are the defaults. A metric fails if its adjusted p-value is at most `alpha`. NOTES.md has the limits and the details of the test.
 
-Give a tolerance of 0 to a metric whose samples are mostly the same, such as an error count. With any more, it can't fail until over half of the canary's samples are worse.
+A tolerance moves each canary sample toward the good side, but stops at the baseline's best sample. That keeps a burst of bad samples in view where most samples sit at the baseline's best, as error counts and success rates do. Where they don't, a tolerance can still hide a regression that hits only some samples. One baseline sample that's better than the usual value can be enough for that.
 
 ## What's proved
 The proofs are about calls that return, and take Stet's libraries, such as the store, as given.
@@ -64,6 +64,7 @@ The proofs are about calls that return, and take Stet's libraries, such as the s
 Each step is proved by itself. Reading the JSON, passing one step's answer to the next and writing the reply are only tested. So is working out a metric's p-value, on which every verdict rests.
 - Tied samples share the average of their ranks, and the doubled ranks add up to exactly n(n+1).
 - When a parsed plan is accepted, its metrics and samples are passed on unchanged. Its names differ, some metric has weight, and each has enough samples for the worst canary to fail it at the plan's own `alpha`. The worst canary's p-value is only tested, and so is that a good plan is accepted.
+- A tolerance never makes a canary sample count as better than the baseline's best, unless it really is better. A sample that's worse than that best by no more than the tolerance never counts as worse than any baseline sample. Any other that's worse is moved by exactly the tolerance. That the p-value is worked out from the moved samples is only tested.
 - A metric is tested with its own direction and tolerance, and each side's count and median come from its own samples. Working out the median is only tested.
 - Each metric's comparison is judged once, smallest p-value first. The p-values, rounded to 12 places, are adjusted exactly by Holm's method. The adjusted ones never exceed one and never decrease, and a metric fails exactly when its own is at most `alpha`.
 - The score is the passing metrics' share of the weight, rounded down to a hundredth, and lies between 0 and 100.

@@ -1,4 +1,6 @@
-// What a tolerance does to the canary's samples before they're tested against the baseline's.
+// What a tolerance does to the canary's samples before they're tested against the baseline's. It
+// moves each toward the good side, but stops at the baseline's best. Past that, a canary's ordinary
+// samples would count in its favor, and could outvote a burst of bad ones.
 
 // For a metric whose higher samples are worse.
 pub fn increase(canary: [i128], baseline: [i128], tolerance: i128) -> List<i128> {
@@ -24,7 +26,8 @@ pub fn increase(canary: [i128], baseline: [i128], tolerance: i128) -> List<i128>
     }
   }
 
-  canary.map(sample => sample - tolerance)
+  best = baseline.min() else panic("a baseline has samples")
+  canary.map(sample => if sample < best { sample } else { max(sample - tolerance, best) })
 }
 
 // For a metric whose lower samples are worse. Its claims mirror those above.
@@ -47,5 +50,6 @@ pub fn decrease(canary: [i128], baseline: [i128], tolerance: i128) -> List<i128>
     }
   }
 
-  canary.map(sample => sample + tolerance)
+  best = baseline.max() else panic("a baseline has samples")
+  canary.map(sample => if sample > best { sample } else { min(sample + tolerance, best) })
 }

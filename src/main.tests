@@ -213,7 +213,7 @@ test "a finished analysis shows which metrics decided it, in Holm's order" with 
       ("memory", "0.000000000007", "0.000000000028", "false"),
       ("errors", "0.000035697192", "0.000107091576", "false"),
       ("cpu", "0.025779727792", "0.051559455584", "true"),
-      ("latency", "0.699890284433", "0.699890284433", "true"),
+      ("latency", "0.698087095509", "0.698087095509", "true"),
     ] {
       expect result.text_at("metrics.{at}.name") == name
       expect result.json_at("metrics.{at}.p_value") == p_value

@@ -1,5 +1,5 @@
-// The Wilcoxon rank-sum (Mann-Whitney) test of one metric, which asks whether the canary is worse
-// than the baseline by more than a tolerance.
+// The Wilcoxon rank-sum (Mann-Whitney) test of one metric, which asks whether the canary is still
+// worse than the baseline once it's been moved by a tolerance.
 import ./estimate
 import ./forgive
 import ./ranks

@@ -216,6 +216,13 @@ test "beside a steady baseline, a tolerance only clears the samples that are wit
   expect p_of(baseline, canary, bad, F64(tolerance)) == p_of(baseline, cleared, bad)
 }
 
+// README.md warns of this.
+test "a tolerance can still hide a burst if the baseline's best is better than its usual value" {
+  canary = List.filled(24, 50.0) + List.filled(36, 1.0)
+  expect p_of(List.filled(60, 1.0), canary, :increase, 0.1) < 1e-8
+  expect p_of(List.filled(59, 1.0) + [0.0], canary, :increase, 0.1) > 0.5
+}
+
 // Returns as many zeros, ones and twos as `counts` says.
 fn repeated(counts: [Int; 3]) -> List<F64> {
   List.filled(counts[0], 0.0) + List.filled(counts[1], 1.0) + List.filled(counts[2], 2.0)
