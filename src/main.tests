@@ -336,6 +336,47 @@ test "the example in README.md scores 97, and is vetoed by its error rate" with 
   })
 }
 
+// Returns a plan whose critical metric has a baseline from 1 to `top`, beside two that are steady.
+fn plan_of_three(top: Int, canary: List<Sample>) -> Text {
+  samples = Samples { baseline: List.filled_by(top, i => Sample(F64(i + 1))), canary }
+  steady = ["y", "z"].map(
+    name => as_json(
+      Metric { name, weight: 1, bad_direction: :increase, tolerance: 0.0, critical: false },
+      burst(10, 1.0, 0, 1.0),
+    )
+  )
+
+  plan([critical(:increase, 0.0, samples)] + steady)
+}
+
+test "a metric that's exactly at alpha fails, and one that's just over it passes" with scenarios {
+  with_server(() => {
+    ann = sign_up("ann")
+    (team, body) = (new_team(ann), plan_of_three(7, [6.5, 8.0, 9.0]))
+    result = finished(ann, submit(ann, team, body))
+    expect result.text_at("verdict") == "fail" and result.json_at("score") == "66.66"
+    expect result.json_at("vetoed_by") == `["x"]`
+    expect result.json_at("metrics.0.p_value") == "0.016666666666"  // That's 1/60.
+    expect result.json_at("metrics.0.adjusted_p_value") == "0.049999999998"
+
+    stricter = body.replace(`"v1"`, `"v1","thresholds":{"alpha":0.049999}`)
+    passed = finished(ann, submit(ann, team, stricter))
+    expect passed.text_at("verdict") == "pass" and passed.json_at("score") == "100.00"
+  })
+}
+
+test "an upload is accepted if its worst canary would be exactly at alpha" with scenarios {
+  with_server(() => {
+    ann = sign_up("ann")
+    team = new_team(ann)
+    result = finished(ann, submit(ann, team, plan_of_three(59, [100.0])))
+    expect result.text_at("verdict") == "fail" and result.json_at("vetoed_by") == `["x"]`
+
+    refused = ann.post("{team}/analyses", plan_of_three(58, [100.0]))
+    expect refused.status() == 400 and refused.contains("too few samples")
+  })
+}
+
 // The proofs cover each step from a parsed plan to a reply's record. This covers what's between and
 // around them: the JSON, the handlers, the store and the workers.
 test "any plan gets the reply that scoring it directly would give, even across a crash" (seed: u32)

@@ -128,3 +128,14 @@ test "a few samples either side of the usual value don't raise a false alarm" {
   baseline = List.filled(2909, 0) + List.filled_by(91, i => i - 45)
   expect verdict_among_forty(baseline, [-40, 0, 0, 0, 0, 8, 33, 45]) is :pass
 }
+
+test "a metric that's exactly at alpha fails with many samples too" {
+  // The one error is the canary's in 1 split of 20.
+  samples = Samples {
+    baseline: List.filled(95_000, Sample(0.0)),
+    canary: List.filled(4999, Sample(0.0)) + [Sample(1.0)],
+  }
+
+  report = judge([compare(metric("errors", 1, critical: true), samples)], Thresholds {})
+  expect report.verdict is :fail and report.findings[0].adjusted_p_value == 0.05
+}
