@@ -1,3 +1,4 @@
+import big { Nat }
 import random
 
 fn samples_of(baseline: [F64], canary: [F64]) -> Samples {
@@ -256,6 +257,75 @@ test "with a small canary and three values, it's the true chance however large t
       expect (found - true_p_of_counts(canary, baseline)).abs() < 1e-10
     }
   }
+}
+
+fn whole(n: Int) -> Nat { Nat.from_u64(u64(n)) }
+
+fn quotient(a: Nat, b: Nat) -> Nat { a.div_rem(b)?.quotient else panic("a divisor isn't 0") }
+
+// Counts the ways to make `zeros` of this many samples 0, and `twos` of the others 2.
+fn placings(size: Int, zeros: Int, twos: Int) -> Nat {
+  if zeros + twos > size { return Nat.zero() }
+  var ways = whole(1)
+  for i in 0..zeros { ways = quotient(ways.mul(whole(size - i)), whole(i + 1)) }
+  for i in 0..twos {
+    ways = quotient(ways.mul(whole(size - zeros - i)), whole(i + 1))
+  }
+
+  ways
+}
+
+// The true chance as a fraction, with no floats, for any number of ones and a few zeros and twos.
+fn true_fraction(high: [Int; 3], low: [Int; 3]) -> (Nat, Nat) {
+  (zeros, ones, twos) = (high[0] + low[0], high[1] + low[1], high[2] + low[2])
+  var ways = Nat.zero()
+  for a in 0..=zeros {
+    for c in 0..=twos {
+      if (c - high[2]) * (ones + twos) >= (a - high[0]) * (ones + zeros) {
+        ways = ways.add(placings(high.sum(), a, c).mul(placings(low.sum(), zeros - a, twos - c)))
+      }
+    }
+  }
+
+  (ways, placings(zeros + ones + twos, zeros, twos))
+}
+
+// Holm's method multiplies a p-value by up to 200, and alpha has 12 places. So this tries each
+// multiple at the lowest alpha that the true chance would fail at.
+test "rounding never lifts an exact p-value over an alpha, however many samples there are" {
+  set_time_limit(120s)
+  (baseline_ones, canary_ones) =
+    each((1, 1), (9, 3), (57, 1), (300, 200), (4000, 2), (3, 20_000), (60_000, 40_000))
+  bad = each(Direction.all)
+  var rng = random.new(1)
+  for _ in 0..(if baseline_ones + canary_ones > 10_000 { 8 } else { 100 }) {
+    baseline = [rng.below(5), baseline_ones, rng.below(3)]
+    canary = [rng.below(3), canary_ones, rng.below(5)]
+    ((up, all), (down, _)) = (true_fraction(canary, baseline), true_fraction(baseline, canary))
+    ways = match bad {
+      :increase => up
+      :decrease => down
+      :either => lesser(all, lesser(up, down).mul(whole(2)))
+    }
+
+    shown = p_value(samples_of(repeated(baseline), repeated(canary)), bad, 0.0)
+    expect (shown - times_rounded_up(ways, all, 1)).abs() <= 0.000000000001
+    for multiple in 1..=200 {
+      alpha = times_rounded_up(ways, all, multiple)
+      if alpha <= 0.5 { expect shown * multiple <= alpha }
+    }
+  }
+}
+
+fn lesser(a: Nat, b: Nat) -> Nat {
+  if a.compare(b) < 0 { a } else { b }
+}
+
+// Returns `multiple` times the fraction `ways / all`, rounded up to 12 places.
+fn times_rounded_up(ways: Nat, all: Nat, multiple: Int) -> Fraction {
+  scaled = ways.mul(whole(multiple * 1_000_000_000_000))
+  units = quotient(scaled.add(all).checked_sub(whole(1)) else panic("there's a split"), all)
+  Fraction.units(Int(units.to_u64() else panic("a chance is at most 1")))
 }
 
 test "with a large canary and three values, the approximation is near the true chance" {

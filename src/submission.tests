@@ -28,6 +28,24 @@ test "if a plan is accepted, one critical metric that's worse in every sample fa
   expect scoring.judge(comparisons, submission.thresholds).verdict is :fail
 }
 
+test "in a plan of any size, a metric that's exactly at alpha is accepted and fails" {
+  set_time_limit(120s)
+  (alpha, one_in) =
+    each((scoring.Alpha(0.5), 2), (scoring.Alpha(0.05), 20), (scoring.Alpha(0.01), 100))
+  (bad_direction, sides, worst) =
+    each((Direction.increase, 1, 1.0), (Direction.decrease, 1, -1.0), (Direction.either, 2, 1.0))
+  for count in 1..=200 {
+    // The canary's one sample is the worst of all in just one split for each sample.
+    var submission = Submission { ..plan(count, 10), thresholds: Thresholds { alpha } }
+    edit last = submission.metrics[count - 1]
+    last.bad_direction = bad_direction
+    last.baseline = List.filled(sides * count * one_in - 1, Sample(0.0))
+    last.canary = [Sample(worst)]
+    comparisons = submission.uploads().map(upload => scoring.compare(upload.metric, upload.samples))
+    expect scoring.judge(comparisons, submission.thresholds).verdict is :fail
+  }
+}
+
 test "more metrics need more samples, and ten on each side are enough for any plan" {
   expect refused_field(plan(1, 2)) == "metrics[0]" and refused_field(plan(1, 3)) is none
   expect refused_field(plan(13, 5)) == "metrics[0]" and refused_field(plan(12, 5)) is none
