@@ -3,7 +3,7 @@
 import ./estimate
 import ./forgive
 import ./ranks
-import ./splits { ln_choose, ln_factorial }
+import ./splits { ln_factorial }
 
 pub type Sample = F64 where -1e18 <= it <= 1e18, "must be from -1e18 to 1e18"
 pub type Tolerance = F64 where 0.0 <= it <= 1e18, "must be from 0 to 1e18"
@@ -47,12 +47,7 @@ pub fn p_value(
 // than all of the baseline's by more than the tolerance.
 pub fn p_value_of_worst_canary(samples: Samples, bad: Direction) -> Probability {
   sides = if bad is :either { 2.0 } else { 1.0 }
-  to_probability(sides * p_of_no_overlap(samples.canary.size, samples.baseline.size))
-}
-
-// Of all the ways to split the pooled samples, just one gives a side all of the highest.
-fn p_of_no_overlap(high_count: Int, low_count: Int) -> F64 {
-  (-ln_choose(high_count + low_count, high_count)).exp()
+  to_probability(sides * splits.chance_of_no_overlap(samples.canary.size, samples.baseline.size))
 }
 
 // Returns the number as it was written, in units of 1e-18, and drops any smaller digits. Adding a
@@ -67,7 +62,7 @@ fn fixed_point(number: Sample) -> i128 {
 
 // Returns the one-sided p-value for "`high` tends to exceed `low`". Both are in ascending order.
 fn p_of_exceeding(high: [i128], low: [i128], max_steps: Int) -> F64 {
-  if high[0] > low[low.size - 1] { return p_of_no_overlap(high.size, low.size) }
+  if high[0] > low[low.size - 1] { return splits.chance_of_no_overlap(high.size, low.size) }
 
   pool = ranks.doubled_ranks(high + low)
   (high_ranks, low_ranks, ascending) = (pool[..high.size], pool[high.size..], pool.sorted())

@@ -1,4 +1,5 @@
-// The exact distribution of a rank sum, over all of the ways to split pooled samples in two.
+// The exact distribution of a rank sum, over all of the ways to split pooled samples in two. Its
+// chances are good to about 14 digits, which a verdict that's exactly at alpha needs.
 
 // For each number of ranks that a side has still to draw, the chance of each sum so far.
 type Draws = Map<Int, Map<Int, F64>>
@@ -23,13 +24,14 @@ pub fn chance_of_reaching(ascending: [Int], count: Int, target: Int, max_steps: 
     rest -= tied
     var undecided = Draws(), steps = 0
     for wanted, sums in draws {
-      ln_all_ways = ln_choose(rest + tied, wanted)
-      for taken in max(0, wanted - rest)..=min(wanted, tied) {
-        steps += sums.size + 4  // Working out the share costs about as much as four sums.
-        if steps > steps_per_tie { return none }
+      fewest = max(0, wanted - rest)
+      choices = min(wanted, tied) - fewest + 1
+      steps += choices * (sums.size + 4)  // Working out a share costs about as much as four sums.
+      if steps > steps_per_tie { return none }
 
+      for extra, share in shares(tied, rest, wanted, fewest, choices) {
+        taken = fewest + extra
         left = wanted - taken
-        share = (ln_choose(tied, taken) + ln_choose(rest, left) - ln_all_ways).exp()
         (least, most) = (lowest_sums[left], lowest_sums[rest] - lowest_sums[rest - left])
         for sum_before, chance in sums {
           sum = sum_before + taken * ascending[rest]
@@ -48,6 +50,33 @@ pub fn chance_of_reaching(ascending: [Int], count: Int, target: Int, max_steps: 
   reached
 }
 
+// A draw of `wanted` takes some of the `tied` ranks and some of the `rest`. Returns the chance of
+// each number that it can take from the tie, from `fewest` up. Each is worked out from its neighbor,
+// starting at the likeliest so that none overflows.
+fn shares(tied: Int, rest: Int, wanted: Int, fewest: Int, choices: Int) -> List<F64> {
+  rises = List.filled_by(choices - 1, extra => {
+    (taken, left) = (fewest + extra, wanted - fewest - extra)
+    F64((tied - taken) * left) / F64((taken + 1) * (rest - left + 1))
+  })
+
+  likeliest = rises.count(rise => rise > 1.0)
+  var weights = List.filled(choices, 1.0)
+  for at in likeliest..rises.size { weights[at + 1] = weights[at] * rises[at] }
+  for at in reverse 0..likeliest { weights[at] = weights[at + 1] / rises[at] }
+  total = weights.sum()
+  weights.map(weight => weight / total)
+}
+
+// Of all the ways to split the pooled samples, just one gives a side all of the highest.
+pub fn chance_of_no_overlap(high_count: Int, low_count: Int) -> F64 {
+  var chance = 1.0
+  for drawn in 1..=min(high_count, low_count) {
+    chance *= F64(drawn) / F64(max(high_count, low_count) + drawn)
+  }
+
+  chance
+}
+
 // Returns the sum of the first 0, 1, 2 and so on.
 pub fn running_totals(numbers: [Int]) -> List<Int> {
   var totals: List<Int> = [0]
@@ -55,6 +84,7 @@ pub fn running_totals(numbers: [Int]) -> List<Int> {
   totals
 }
 
+// These two are only for estimates. With a million samples, a chance from them has 9 good digits.
 pub fn ln_choose(n: Int, k: Int) -> F64 { ln_factorial(n) - ln_factorial(k) - ln_factorial(n - k) }
 
 pub fn ln_factorial(n: Int) -> F64 { F64(n + 1).ln_gamma() }
