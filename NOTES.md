@@ -2,7 +2,6 @@
 
 ## Open questions
 SPEC.md leaves these open. Each has the answer that the program goes by until the owner gives another.
-- **Should a metric fail when it's exactly at `alpha`?** It does, unless rounding lifts it over. A p-value of 1/60 among three metrics is adjusted to 0.050000000001, and passes. The alternative is to allow for the rounding when comparing.
 - **Where do pass, marginal and fail begin?** A plan may say. By default a score of 95 passes, 75 is marginal, and the level of the family of tests is 0.05.
 - **What about a metric with too few samples ever to fail?** The upload is refused, since the metric would pass however bad the canary was.
 - **Who may do what in a team?** There are no roles. Any member may add or remove members and keys, and delete analyses or the team. They can add anyone whose account's id they know, without asking.
@@ -19,6 +18,7 @@ SPEC.md leaves these open. Each has the answer that the program goes by until th
 8. `failed_metrics` names exactly the metrics that failed, and `vetoed_by` the critical ones among them.
 9. A tolerance never makes a canary sample count as better than the baseline's best, unless it really is better.
 10. A canary sample that's worse than the baseline's best by no more than the tolerance never counts as worse than any baseline sample.
+11. Where p-values are exact, rounding never lets a metric pass. A metric fails exactly when its shown adjusted p-value is at most `alpha`.
 
 ## Other rules
 **The test**
@@ -27,7 +27,7 @@ SPEC.md leaves these open. Each has the answer that the program goes by until th
 - The p-value is exact, as the share of all splits of the pooled samples that are at least as bad, if the two sides don't overlap or the splits can be counted in about a millisecond. They can with up to ten samples on each side, usually with up to 20, and often with many more that are mostly tied.
 - Otherwise it's estimated by the saddlepoint method, which allows for ties. It can differ a lot from a statistics package's normal approximation, which is far from the true chance when one side is small or most samples tie.
 - Samples and tolerances lie within ±1e18. They're compared as decimals, exactly as written up to 15 significant digits, and digits past the 18th decimal place are dropped.
-- P-values are rounded to 12 places before they're adjusted. `alpha` is from 0.000001 to 0.5.
+- P-values are rounded down to 12 places before they're adjusted, unless they're within a float's error of the next place. So 1/60 among three metrics is adjusted to 0.049999999998, and a metric that's over `alpha` by less than 0.0000000002 may fail too. `alpha` is from 0.000001 to 0.5.
 - "The order the metrics were tested" is Holm's: smallest p-value first, with ties in the plan's order. A finished analysis lists its metrics that way. A pending one lists those compared so far in the plan's order, with no adjusted p-value yet.
 - A weight is from 0 to 1,000,000, with up to four decimal places, and some metric has to have one above 0. A critical metric with no weight still vetoes.
 - A plan's metrics have different names. At the default `alpha`, ten samples on each side are always enough.
@@ -35,6 +35,7 @@ SPEC.md leaves these open. Each has the answer that the program goes by until th
 **Analyses**
 - A metric's samples are deleted once it's compared. Its counts and medians are kept.
 - Scoring that's interrupted stays `pending`, and is tried again until it finishes.
+- An upgrade changes no figure that's been worked out. A pending analysis keeps the p-values of the metrics that were already compared, and the rest go by the new rules.
 - Metrics that are compared in quick succession may share one live event. The stream stays open after the verdict, until the watcher closes it or loses access.
 
 **Teams**

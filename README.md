@@ -66,7 +66,7 @@ Each step is proved by itself. Reading the JSON, passing one step's answer to th
 - When a parsed plan is accepted, its metrics and samples are passed on unchanged. Its names differ, some metric has weight, and each has enough samples for the worst canary to fail it at the plan's own `alpha`. The worst canary's p-value is only tested, and so is that a good plan is accepted.
 - A tolerance never makes a canary sample count as better than the baseline's best, unless it really is better. A sample that's worse than that best by no more than the tolerance never counts as worse than any baseline sample. Any other that's worse is moved by exactly the tolerance. That the p-value is worked out from the moved samples is only tested.
 - A metric is tested with its own direction and tolerance, and each side's count and median come from its own samples. Working out the median is only tested.
-- Each metric's comparison is judged once, smallest p-value first. The p-values, rounded to 12 places, are adjusted exactly by Holm's method. The adjusted ones never exceed one and never decrease, and a metric fails exactly when its own is at most `alpha`.
+- Each metric's comparison is judged once, smallest p-value first. The p-values, once rounded to 12 places, are adjusted exactly by Holm's method. The adjusted ones never exceed one and never decrease, and a metric fails exactly when its own is at most `alpha`.
 - The score is the passing metrics' share of the weight, rounded down to a hundredth, and lies between 0 and 100.
 - A critical metric that fails makes the verdict fail. Otherwise the verdict follows the score's thresholds.
 - If no metric's p-value is as low as `alpha`, the release passes with 100. If a critical one's is at most `alpha` divided by the number of metrics, it fails.
@@ -91,6 +91,7 @@ Each step is proved by itself. Reading the JSON, passing one step's answer to th
 
 ## What's only tested
 - The exact p-values, against published examples and a plain count of all splits: every case of up to eight samples, random ones of up to ten a side, and small canaries beside large baselines that have three values.
+- That rounding never lets a metric with an exact p-value pass, against counts in whole numbers for up to 100,000 samples, and with a metric exactly at `alpha` in a plan of every size.
 - The estimated p-values, against the exact ones for samples of many shapes, and against the textbook's formula for large ones. In 10,000 trials, with true values down to 0.000000001, no p-value was out by more than a factor of 1.4. That's no guarantee, and a metric that's very near its limit can still fall on the wrong side.
 - The rate of false alarms when the canary is the same as the baseline.
 - That a plan is accepted only if a canary that's worse in every sample would fail it.

@@ -211,8 +211,8 @@ test "a finished analysis shows which metrics decided it, in Holm's order" with 
     // The p-values were worked out separately, by counting the splits in whole numbers.
     for at, (name, p_value, adjusted, passed) in [
       ("memory", "0.000000000007", "0.000000000028", "false"),
-      ("errors", "0.000035697192", "0.000107091576", "false"),
-      ("cpu", "0.025779727792", "0.051559455584", "true"),
+      ("errors", "0.000035697191", "0.000107091573", "false"),
+      ("cpu", "0.025779727791", "0.051559455582", "true"),
       ("latency", "0.698087095509", "0.698087095509", "true"),
     ] {
       expect result.text_at("metrics.{at}.name") == name

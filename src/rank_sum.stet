@@ -84,7 +84,13 @@ fn ln_orderings(ascending: [Int]) -> F64 {
   ln_factorial(ascending.size) - ties.sum(tie => ln_factorial(tie.size))
 }
 
-// Twice a one-sided p-value can be over 1, and the two-sided one is then 1.
+// A counted chance can come out just short, as 1/20 might at 0.04999999999999999, so it's raised by
+// this share of itself before it's rounded down. Any multiple of it that was within an alpha of up
+// to 0.5 gains at most a twentieth of the last place, which is too little to lift it over.
+const float_error = 1e-13
+
+// It rounds down, since Holm's method would multiply any excess, and pass a metric that's exactly
+// at alpha. Twice a one-sided p-value can be over 1, and the two-sided one is then 1.
 fn to_probability(p: F64) -> Probability {
-  Fraction.from_float(min(p, 1.0), :half_even) else panic("a p-value is finite")
+  Fraction.from_float(min(p * (1.0 + float_error), 1.0), :down) else panic("a p-value is finite")
 }

@@ -133,8 +133,8 @@ test "ties don't hide a canary that's worse in every sample" (baseline: Side, ca
 
 test "nor do they where the ties skew the ranks" {
   samples = samples_of([1.0, -1.0, -4.0, -4.0, -3.0, 0.0, -2.0], [10.0, 11.0])
-  expect p_value(samples, :increase, 0.0) == 0.027777777778  // That's 1 split of 36.
-  expect p_value_of_worst_canary(samples, :increase) == 0.027777777778
+  expect p_value(samples, :increase, 0.0) == 0.027777777777  // That's 1 split of 36.
+  expect p_value_of_worst_canary(samples, :increase) == 0.027777777777
 }
 
 test "nor do they when one side is small, and all but a few samples of each side are the same" {
@@ -342,7 +342,7 @@ test "with a large canary and three values, the approximation is near the true c
 test "ties neither raise a false alarm nor hide a regression" {
   (baseline, canary, expected) = each(
     ([316, 0, 7], [6, 1, 0], 0.159190471226),
-    ([19, 974, 2], [1, 1, 3], 0.000187261750),
+    ([19, 974, 2], [1, 1, 3], 0.000187261749),
     ([6, 0, 0], [1, 2, 1], 0.033333333333),
     ([972, 7, 0], [17, 0, 4], 0.000001178852),
   )
