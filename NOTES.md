@@ -1,12 +1,5 @@
 # Notes
 
-## Open questions
-SPEC.md leaves these open. Each has the answer that the program goes by until the owner gives another.
-- **Where do pass, marginal and fail begin?** A plan may say. By default a score of 95 passes, 75 is marginal, and the level of the family of tests is 0.05.
-- **What about a metric with too few samples ever to fail?** The upload is refused, since the metric would pass however bad the canary was.
-- **Who may do what in a team?** There are no roles. Any member may add or remove members and keys, and delete analyses or the team. They can add anyone whose account's id they know, without asking.
-- **Is the service open to strangers?** It's built as if they can be trusted, since limits and turns go by team, and anyone can sign up and create 100 teams. One full team can take 1.4 GB of memory, and once memory is short, everyone's uploads are refused. A backlog in 99 teams held another's analysis up for 9 seconds. The alternative is sign-up by invitation, or limits and turns for each account.
-
 ## Rules that must always hold
 1. A critical metric that fails makes the verdict fail, whatever the score.
 2. The score lies between 0 and 100, and is the passing metrics' share of the weight.
@@ -30,22 +23,26 @@ SPEC.md leaves these open. Each has the answer that the program goes by until th
 - P-values are rounded down to 12 places before they're adjusted, unless they're within a float's error of the next place. So 1/60 among three metrics is adjusted to 0.049999999998, and a metric that's over `alpha` by less than 0.0000000002 may fail too. `alpha` is from 0.000001 to 0.5.
 - "The order the metrics were tested" is Holm's: smallest p-value first, with ties in the plan's order. A finished analysis lists its metrics that way. A pending one lists those compared so far in the plan's order, with no adjusted p-value yet.
 - A weight is from 0 to 1,000,000, with up to four decimal places, and some metric has to have one above 0. A critical metric with no weight still vetoes.
-- A plan's metrics have different names. At the default `alpha`, ten samples on each side are always enough.
+- A plan's metrics have different names. Unless it says otherwise, a score of 95 passes, 75 is marginal, and `alpha` is 0.05.
+- A metric with too few samples ever to fail refuses the upload (400), since it would pass however bad the canary was. It has enough if the worst canary would be exactly at `alpha`. At the default `alpha`, ten samples on each side are always enough.
 
 **Analyses**
+- Retrying an upload with the same `Idempotency-Key` gets the first reply, even if that analysis has since been deleted. A key is remembered for a day.
 - A metric's samples are deleted once it's compared. Its counts and medians are kept.
 - Scoring that's interrupted stays `pending`, and is tried again until it finishes.
 - An upgrade changes no figure that's been worked out. A pending analysis keeps the p-values of the metrics that were already compared, and the rest go by the new rules.
 - Metrics that are compared in quick succession may share one live event. The stream stays open after the verdict, until the watcher closes it or loses access.
 
 **Teams**
-- Anyone may sign up and create a team. Someone else's team or analysis gets 404.
+- Anyone who can reach the service may sign up and create a team, since it's for one company's own engineers. Someone else's team or analysis gets 404.
+- Teams have no roles. Any member may add or remove members and keys, and delete analyses or the team. They may add any account by its id, without asking.
 - The last member can't leave, but can delete the team. Deleting an account deletes the teams that it was alone in.
 - Deleting a team ends everyone's access at once. Its analyses are erased in the background, within seconds.
 - When a member leaves a team, the keys that they created for it are revoked. Deleting their account does that a moment after the reply.
 - Ten minutes after logging in, creating a key or deleting the account needs the `password` too.
 
 **Limits**
+- Limits and turns on the workers go by team, so an account with many teams gets a share for each.
 - An upload has at most 200 metrics, 1,000,000 samples and 32 MiB. A name has at most 200 bytes.
 - A team has at most 50 analyses pending (429), and 10,000 in all, 1,000 members and 100 keys (409). Nothing is deleted to make room but revoked keys.
 - At most 100 teams that one account created can exist at a time (409).

@@ -146,6 +146,18 @@ test "a team's analyses are listed newest first, until they're deleted" with sce
   })
 }
 
+test "a retried upload gets the first reply, even if its analysis has been deleted" with scenarios {
+  with_server(() => {
+    ann = sign_up("ann")
+    (team, retrying) = (new_team(ann), ann.with_header("idempotency-key", "k"))
+    path = submit(retrying, team, marginal_plan())
+    expect ann.delete(path).status() == 204
+    wait(23h)
+    expect submit(retrying, team, marginal_plan()) == path
+    expect ann.get(path).status() == 404 and stored_rows("analyses").is_empty()
+  })
+}
+
 test "a bad upload is refused with the field that's wrong" with scenarios {
   with_server(() => {
     ann = sign_up("ann")
