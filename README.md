@@ -66,7 +66,7 @@ The proofs are about calls that return, and take Stet's libraries, such as the s
 Each step is proved by itself. Reading the JSON, passing one step's answer to the next and writing the reply are only tested. So is working out a metric's p-value, on which every verdict rests.
 - Tied samples share the average of their ranks, and the doubled ranks add up to exactly n(n+1).
 - When a parsed plan is accepted, its metrics and samples are passed on unchanged. Its names differ, some metric has weight, and each has enough samples for the worst canary to fail it at the plan's own `alpha`. The worst canary's p-value is only tested, and so is that a good plan is accepted.
-- A tolerance never makes a canary sample count as better than the baseline's best, unless it really is better. A sample that's worse than that best by no more than the tolerance never counts as worse than any baseline sample. Any other that's worse is moved by exactly the tolerance. That the p-value is worked out from the moved samples is only tested.
+- A tolerance never makes a canary sample count as better than the baseline's best, unless it really is better. A sample that's worse than that best by no more than the tolerance never counts as worse than any baseline sample. Any other that's worse is moved by exactly the tolerance. Reading the samples as decimals of 18 places, and working out the p-value from the moved ones, are only tested.
 - A metric is tested with its own direction and tolerance, and each side's count and median come from its own samples. Working out the median is only tested.
 - Each metric's comparison is judged once, smallest p-value first. The p-values, once rounded to 12 places, are adjusted exactly by Holm's method. The adjusted ones never exceed one and never decrease, and a metric fails exactly when its own is at most `alpha`.
 - The score is the passing metrics' share of the weight, rounded down to a hundredth, and lies between 0 and 100.
