@@ -9,28 +9,41 @@
 6. Nobody outside a team sees or changes its analyses, or can tell that one exists.
 7. One team's backlog doesn't hold up another team's analysis.
 8. `failed_metrics` names exactly the metrics that failed, and `vetoed_by` the critical ones among them.
-9. A tolerance never makes a canary sample count as better than the baseline's best, unless it really is better.
-10. A canary sample that's worse than the baseline's best by no more than the tolerance never counts as worse than any baseline sample.
-11. Where p-values are exact, rounding never lets a metric pass. A metric fails exactly when its shown adjusted p-value is at most `alpha`.
+9. A metric's tolerance never makes a canary sample count as better than the baseline's best, unless it really is better.
+10. A canary sample that's worse than the baseline's best by no more than a test's tolerance never counts, in that test, as worse than any baseline sample.
+11. Where p-values are exact, rounding never lets a metric pass. A metric fails exactly when its shown adjusted p-value is at most `alpha` or it's past a limit.
+12. A metric that's past a limit never passes.
+13. Making a canary sample worse never raises a percentile entry's p-value, or brings it back within its limit.
+14. A plan with no percentiles is judged by its rank-sum tests alone, with the same figures and verdict as before there were percentiles.
 
 ## Other rules
-**The test**
+**The rank-sum test**
 - It's one-sided, and tests the canary, as the tolerance has moved it, against the baseline as it was uploaded. For `either`, each direction is tested in its own way, and the smaller p-value is doubled.
 - The baseline's best sample is its lowest for `increase`, and its highest for `decrease`. A canary sample that's already better isn't moved. Counts and medians come from the samples as uploaded.
 - The p-value is exact, as the share of all splits of the pooled samples that are at least as bad, if the two sides don't overlap or the splits can be counted in about a millisecond. They can with up to ten samples on each side, usually with up to 20, and often with many more that are mostly tied.
 - Otherwise it's estimated by the saddlepoint method, which allows for ties. It can differ a lot from a statistics package's normal approximation, which is far from the true chance when one side is small or most samples tie.
-- Samples and tolerances lie within ±1e18. They're compared as decimals, exactly as written up to 15 significant digits, and digits past the 18th decimal place are dropped.
-- P-values are rounded down to 12 places before they're adjusted, unless they're within a float's error of the next place. So 1/60 among three metrics is adjusted to 0.049999999998, and a metric that's over `alpha` by less than 0.0000000002 may fail too. `alpha` is from 0.000001 to 0.5.
+
+**Percentiles**
+- A metric has up to five entries, each at a different `at`, from 50 to 100 with up to two decimal places. Each has a `tolerance`, a `limit` or both, and a null counts as left out. A metric that's bad on `either` has none.
+- A side's percentile is the sample, as uploaded, in place `at` × count / 100, rounded up, from best to worst.
+- An entry's tolerance is separate from the metric's, and adds a test. `worse_count` is the number of canary samples that are worse than the baseline's percentile by more than it. The p-value is the chance that at least that many would come after the baseline's sample in that place, if all the samples were different and in a random order. It's exact at every size.
+- A canary's percentile that's worse than the limit fails the metric, whatever the baseline's is. Exactly at the limit is within it. No tolerance applies, and a limit changes no p-value or order.
+
+**Scoring**
+- A metric's p-value is the smallest of its tests' rounded p-values, times the number of its tests, and at most 1. Its weight counts once.
+- Samples, limits and tolerances lie within ±1e18. They're compared as decimals, exactly as written up to 15 significant digits, and digits past the 18th decimal place are dropped.
+- P-values are rounded down to 12 places before they're adjusted, unless they're within a float's error of the next place. So 1/60 among three metrics is adjusted to 0.049999999998, and a metric that's over `alpha` by less than 0.0000000002 for each of its tests may fail too. `alpha` is from 0.000001 to 0.5.
 - "The order the metrics were tested" is Holm's: smallest p-value first, with ties in the plan's order. A finished analysis lists its metrics that way. A pending one lists those compared so far in the plan's order, with no adjusted p-value yet.
 - A weight is from 0 to 1,000,000, with up to four decimal places, and some metric has to have one above 0. A critical metric with no weight still vetoes.
 - A plan's metrics have different names. Unless it says otherwise, a score of 95 passes, 75 is marginal, and `alpha` is 0.05.
-- A metric with too few samples ever to fail refuses the upload (400), since it would pass however bad the canary was. It has enough if the worst canary would be exactly at `alpha`. At the default `alpha`, ten samples on each side are always enough.
+- A metric with too few samples ever to fail refuses the upload (400), since it would pass however bad the canary was. Each of its tests has to be able to fail it alone: the test's smallest possible p-value, times the metric's number of tests and the number of metrics, is at most `alpha`. A limit doesn't help. At the default `alpha`, ten samples on each side are always enough for a metric whose entries have no tolerance.
 
 **Analyses**
 - Retrying an upload with the same `Idempotency-Key` gets the first reply, even if that analysis has since been deleted. A key is remembered for a day.
-- A metric's samples are deleted once it's compared. Its counts and medians are kept.
+- A metric's samples are deleted once it's compared. Its counts, medians and percentiles are kept.
+- A pending analysis shows the percentiles of the metrics compared so far, with `past_limit`, but nothing has failed until it finishes.
 - Scoring that's interrupted stays `pending`, and is tried again until it finishes.
-- An upgrade changes no figure that's been worked out. A pending analysis keeps the p-values of the metrics that were already compared, and the rest go by the new rules.
+- An upgrade changes no figure that's been worked out. A pending analysis keeps the p-values of the metrics that were already compared, and the rest go by the new rules. A metric from before there were percentiles shows none, and its `p_value` as its `whole_p_value`.
 - Metrics that are compared in quick succession may share one live event. The stream stays open after the verdict, until the watcher closes it or loses access.
 
 **Teams**
