@@ -52,7 +52,7 @@ pub fn p_value_of_worst_canary(samples: Samples, bad: Direction) -> Probability 
 
 // Returns the number as it was written, in units of 1e-18, and drops any smaller digits. Adding a
 // tolerance in floats would break ties: 0.1 + 0.7 comes to less than 0.8.
-fn fixed_point(number: Sample) -> i128 {
+pub fn fixed_point(number: Sample) -> i128 {
   (digits, exponent) = number.decimal_digits() else panic("a sample is finite")
   var units = i128(digits)
   for _ in -18..exponent { units *= 10 }
