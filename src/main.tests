@@ -345,6 +345,8 @@ test "the example in README.md scores 97, and is vetoed by its error rate" with 
     expect result.json_at("vetoed_by") == `["error_rate"]`
     expect result.text_at("metrics.1.name") == "latency_ms"
     expect result.json_at("metrics.1.p_value") == "0.944805194805"
+    expect result.json_at("metrics.1.whole_p_value") == "0.944805194805"
+    expect result.json_at("metrics.1.percentiles") == "[]"
   })
 }
 
@@ -427,7 +429,7 @@ test "any plan gets the reply that scoring it directly would give, even across a
     expect result.json_at("score") == "{report.score}"
     expect result.int_at("metrics.size") == metrics.size
     for at, finding in report.findings {
-      Comparison { metric, baseline, canary, p_value } = finding.comparison
+      Comparison { metric, baseline, canary, p_value, .. } = finding.comparison
       expect result.json_at("metrics.{at}")
         == json.object()
           .put("name", metric.name)
@@ -440,6 +442,8 @@ test "any plan gets the reply that scoring it directly would give, even across a
             json.object().put("count", baseline.count).put("median", baseline.median),
           )
           .object("canary", json.object().put("count", canary.count).put("median", canary.median))
+          .put("whole_p_value", p_value)
+          .put("percentiles", List<Int>())
           .put("p_value", p_value)
           .put("adjusted_p_value", finding.adjusted_p_value)
           .put("passed", finding.passed)

@@ -1,6 +1,7 @@
 // From each metric's samples to a comparison, and from all of the comparisons to a verdict.
 import server/store
 import ./holm
+import ./percentiles { Entry, Reading }
 import ./rank_sum { Direction, Fraction, Probability, Sample, Samples, Tolerance }
 
 pub type MetricName = Text where 1 <= it.size <= 200
@@ -8,7 +9,8 @@ pub type Weight = Decimal(4) where 0 <= it <= 1_000_000
 pub type Score = Decimal(2) where 0 <= it <= 100
 pub type Alpha = Fraction where 0.000001 <= it <= 0.5
 
-// One metric's line in the scoring plan.
+// One metric's line in the scoring plan, apart from its percentiles. Each of those is kept with its
+// reading.
 pub data Metric {
   name: MetricName,
   weight: Weight,
@@ -23,20 +25,56 @@ pub data Thresholds { alpha: Alpha = 0.05, pass_score: Score = 95, marginal_scor
   where marginal_score <= pass_score, "marginal_score can't be over pass_score"
 
 pub data Summary { count: Int, median: F64 }
-pub data Comparison { metric: Metric, baseline: Summary, canary: Summary, p_value: Probability }
 
-pub fn compare(metric: Metric, samples: Samples) -> Comparison {
+// `p_value` comes from all of the metric's tests, and `whole_p_value` is the rank-sum test's own.
+// That's none if it was saved before there were percentiles, when the two were the same.
+pub data Comparison {
+  metric: Metric,
+  baseline: Summary,
+  canary: Summary,
+  p_value: Probability,
+  whole_p_value: Probability? = none,
+  readings: List<Reading> = [],
+}
+
+pub fn compare(metric: Metric, samples: Samples, entries: [Entry] = []) -> Comparison {
   claim identical(result.metric, metric)
-  claim result.p_value == rank_sum.p_value(samples, metric.bad_direction, metric.tolerance)
+  claim result.whole_p_value == rank_sum.p_value(samples, metric.bad_direction, metric.tolerance)
+  claim identical(result.readings, percentiles.measure(entries, samples, metric.bad_direction))
+  claim result.whole_p_value is some(whole)
+    and is_combination(result.p_value, [whole] + result.readings.filter_map(it => it.p_value))
   claim identical(result.baseline, summarize(samples.baseline))
   claim identical(result.canary, summarize(samples.canary))
 
+  // Without a percentile that has a tolerance, the rank-sum test alone gives the p-value.
+  claim if entries.all(entry => entry.tolerance is none) {
+    result.p_value == rank_sum.p_value(samples, metric.bad_direction, metric.tolerance)
+  }
+
+  whole_p_value = rank_sum.p_value(samples, metric.bad_direction, metric.tolerance)
+  readings = percentiles.measure(entries, samples, metric.bad_direction)
   Comparison {
     metric,
     baseline: summarize(samples.baseline),
     canary: summarize(samples.canary),
-    p_value: rank_sum.p_value(samples, metric.bad_direction, metric.tolerance),
+    p_value: combine([whole_p_value] + readings.filter_map(reading => reading.p_value)),
+    whole_p_value,
+    readings,
   }
+}
+
+// It's the smallest of the tests' p-values, times their number, and at most 1.
+spec fn is_combination(p_value: Probability, tests: [Probability]) -> Bool {
+  tests.all(p => p_value <= p * tests.size)
+    and (p_value == 1 or tests.any(p => p_value == p * tests.size))
+}
+
+// This is Bonferroni's correction, so a metric with more tests raises no more false alarms.
+fn combine(tests: [Probability]) -> Probability {
+  claim is_combination(result, tests)
+
+  smallest = tests.min() else panic("a metric has its rank-sum test")
+  min(1, smallest * tests.size)
 }
 
 fn summarize(samples: [Sample]) -> Summary {

@@ -139,3 +139,20 @@ test "a metric that's exactly at alpha fails with many samples too" {
   report = judge([compare(metric("errors", 1, critical: true), samples)], Thresholds {})
   expect report.verdict is :fail and report.findings[0].adjusted_p_value == 0.05
 }
+
+fn one_to(last: Int) -> List<Sample> { List.filled_by(last, i => Sample(F64(i + 1))) }
+
+test "a metric's p-value is its smallest test's times their number, and a limit isn't a test" {
+  // By the rank sum, this is the worst split of 40. At 95, it's one of the worst two.
+  samples = Samples { baseline: one_to(39), canary: [100.0] }
+  expect compare(metric("m", 1), samples, [Entry { at: 95, limit: 0.0 }]).p_value == 0.025
+  expect compare(metric("m", 1), samples, [Entry { at: 95, tolerance: 0.0 }]).p_value == 0.05
+
+  entries = [Entry { at: 95, tolerance: 0.0 }, Entry { at: 99, tolerance: 500.0, limit: 0.0 }]
+  of_three = compare(metric("m", 1), samples, entries)
+  expect of_three.p_value == 0.075 and of_three.whole_p_value == 0.025
+
+  forgiving = Metric { ..metric("m", 1), tolerance: 500.0 }
+  expect compare(forgiving, samples, [Entry { at: 100, tolerance: 0.0 }]).p_value == 0.05
+  expect compare(forgiving, samples, [Entry { at: 100, tolerance: 61.0 }]).p_value == 1
+}

@@ -3,6 +3,7 @@
 import format
 import json { Json }
 import ./analysis { Analysis }
+import ./percentiles { Entry, Percent, Reading }
 import ./rank_sum { Direction, Probability }
 import ./scoring { Comparison, Finding, Metric, Score, Summary, Thresholds, Verdict, Weight }
 
@@ -40,6 +41,36 @@ pub fn overview(id: Str, analysis: Analysis) -> Overview {
   }
 }
 
+pub data PercentileView {
+  at: Percent,
+  tolerance: F64?,
+  limit: F64?,
+  baseline: F64,
+  canary: F64,
+  worse_count: Int?,
+  p_value: Probability?,
+  past_limit: Bool?,
+}
+
+pub PercentileView is Json { writes_null = true }
+
+spec fn shows_reading(view: PercentileView, reading: Reading) -> Bool {
+  view.at == reading.entry.at
+    and identical(view.tolerance, reading.entry.tolerance)
+    and identical(view.limit, reading.entry.limit)
+    and identical(view.baseline, reading.baseline)
+    and identical(view.canary, reading.canary)
+    and view.worse_count == reading.worse_count
+    and view.p_value == reading.p_value
+    and view.past_limit == reading.past_limit
+}
+
+fn measured(reading: Reading) -> PercentileView {
+  Reading { entry, baseline, canary, worse_count, p_value, past_limit } = reading
+  Entry { at, tolerance, limit } = entry
+  PercentileView { at, tolerance, limit, baseline, canary, worse_count, p_value, past_limit }
+}
+
 // The last two are none until the analysis has finished, since they depend on every metric.
 pub data MetricView {
   name: Text,
@@ -49,6 +80,8 @@ pub data MetricView {
   critical: Bool,
   baseline: Summary,
   canary: Summary,
+  whole_p_value: Probability,
+  percentiles: List<PercentileView>,
   p_value: Probability,
   adjusted_p_value: Probability? = none,
   passed: Bool? = none,
@@ -64,13 +97,27 @@ spec fn shows(view: MetricView, comparison: Comparison) -> Bool {
     and view.critical == comparison.metric.critical
     and identical(view.baseline, comparison.baseline)
     and identical(view.canary, comparison.canary)
+    and view.whole_p_value == (comparison.whole_p_value else comparison.p_value)
+    and view.percentiles.size == comparison.readings.size
+    and every at, reading in comparison.readings { shows_reading(view.percentiles[at], reading) }
     and view.p_value == comparison.p_value
 }
 
 fn compared(comparison: Comparison) -> MetricView {
-  Comparison { metric, baseline, canary, p_value } = comparison
+  Comparison { metric, baseline, canary, p_value, whole_p_value, readings } = comparison
   Metric { name, weight, bad_direction, tolerance, critical } = metric
-  MetricView { name, weight, bad_direction, tolerance, critical, baseline, canary, p_value }
+  MetricView {
+    name,
+    weight,
+    bad_direction,
+    tolerance,
+    critical,
+    baseline,
+    canary,
+    whole_p_value: whole_p_value else p_value,
+    percentiles: readings.map(measured),
+    p_value,
+  }
 }
 
 fn judged(finding: Finding) -> MetricView {
