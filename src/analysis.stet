@@ -18,7 +18,8 @@ pub type Analysis {
   // The report goes by this analysis's own thresholds.
   claim if @report is some(report) {
     every finding in report.findings {
-      finding.passed == (finding.adjusted_p_value > @thresholds.alpha)
+      finding.passed
+        == (finding.adjusted_p_value > @thresholds.alpha and not finding.comparison.is_past_limit())
     }
   }
   claim if @report is some(report) {

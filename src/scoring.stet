@@ -37,6 +37,12 @@ pub data Comparison {
   readings: List<Reading> = [],
 }
 
+pub fn Comparison.is_past_limit(self) -> Bool {
+  claim result == any reading in @readings { reading.past_limit is some(true) }
+
+  @readings.any(reading => reading.past_limit == true)
+}
+
 pub fn compare(metric: Metric, samples: Samples, entries: [Entry] = []) -> Comparison {
   claim identical(result.metric, metric)
   claim result.whole_p_value == rank_sum.p_value(samples, metric.bad_direction, metric.tolerance)
@@ -101,6 +107,9 @@ pub type Report {
   claim every finding in @findings {
     if finding.comparison.metric.critical and not finding.passed { @verdict is :fail }
   }
+  claim every finding in @findings {
+    if finding.comparison.is_past_limit() { not finding.passed }
+  }
   claim every step in 1..@findings.size {
     @findings[step - 1].adjusted_p_value <= @findings[step].adjusted_p_value
   }
@@ -110,7 +119,8 @@ pub Report is store.Row
 pub fn judge(comparisons: [Comparison], thresholds: Thresholds) -> Report {
   require comparisons.any(comparison => comparison.metric.weight > 0)
 
-  // Each metric is judged exactly once, smallest p-value first, by its Holm-adjusted p-value.
+  // Each metric is judged exactly once, smallest p-value first, by its Holm-adjusted p-value and
+  // its limits.
   claim is_permutation(result.findings.map(finding => finding.comparison), comparisons)
   claim result.findings.map(finding => finding.comparison.p_value).is_sorted()
   claim holm.is_adjustment(
@@ -118,7 +128,8 @@ pub fn judge(comparisons: [Comparison], thresholds: Thresholds) -> Report {
     result.findings.map(finding => finding.adjusted_p_value),
   )
   claim every finding in result.findings {
-    finding.passed == (finding.adjusted_p_value > thresholds.alpha)
+    finding.passed
+      == (finding.adjusted_p_value > thresholds.alpha and not finding.comparison.is_past_limit())
   }
 
   claim is_passing_share(result.score, result.findings)
@@ -132,7 +143,7 @@ pub fn judge(comparisons: [Comparison], thresholds: Thresholds) -> Report {
   }
 
   // A release that gave no metric cause for alarm is never held back.
-  claim if comparisons.all(comparison => comparison.p_value > thresholds.alpha) {
+  claim if comparisons.all(it => it.p_value > thresholds.alpha and not it.is_past_limit()) {
     result.verdict is :pass and result.score == 100
   }
 
@@ -143,15 +154,20 @@ pub fn judge(comparisons: [Comparison], thresholds: Thresholds) -> Report {
     }
   }
 
+  // So does a critical metric that's past a limit, whatever its p-value.
+  claim every comparison in comparisons {
+    if comparison.metric.critical and comparison.is_past_limit() { result.verdict is :fail }
+  }
+
   in_order = comparisons.sorted_by(comparison => comparison.p_value)
   adjusted = holm.adjust(in_order.map(comparison => comparison.p_value))
   findings = List.filled_by(in_order.size, step => Finding {
     comparison: in_order[step],
     adjusted_p_value: adjusted[step],
-    passed: adjusted[step] > thresholds.alpha,
+    passed: adjusted[step] > thresholds.alpha and not in_order[step].is_past_limit(),
   })
 
-  prove if comparisons.all(comparison => comparison.p_value > thresholds.alpha) {
+  prove if comparisons.all(it => it.p_value > thresholds.alpha and not it.is_past_limit()) {
     findings.all(finding => finding.passed)
   }
 

@@ -156,3 +156,18 @@ test "a metric's p-value is its smallest test's times their number, and a limit 
   expect compare(forgiving, samples, [Entry { at: 100, tolerance: 0.0 }]).p_value == 0.05
   expect compare(forgiving, samples, [Entry { at: 100, tolerance: 61.0 }]).p_value == 1
 }
+
+test "a metric that's past a limit fails though its baseline is as bad, and keeps its place" {
+  (samples, critical) = (Samples { baseline: one_to(25), canary: one_to(25) }, each(false, true))
+  (limit, is_past) = each((Sample(23.0), false), (Sample(22.999), true))
+  entries = [Entry { at: 56, limit: 14.0 }, Entry { at: 90, limit }]
+
+  // The metric's tolerance is far more than the canary is past the limit by.
+  limited = compare(Metric { ..metric("x", 1, critical), tolerance: 100.0 }, samples, entries)
+  report = judge([limited, with_p(metric("y", 4), 0.3)], Thresholds {})
+  expect report.findings.map(it => it.comparison.metric.name) == ["y", "x"]
+  expect report.findings.map(it => it.adjusted_p_value) == [0.6, 1]
+  expect report.findings.map(it => it.passed) == [true, not is_past]
+  expect report.score == if is_past { 80 } else { 100 }
+  expect report.verdict == if not is_past { :pass } else if critical { :fail } else { :marginal }
+}

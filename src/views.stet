@@ -146,13 +146,20 @@ pub fn details(id: Str, analysis: Analysis) -> Details {
     result.metrics.size == report.findings.size and every at, finding in report.findings {
       shows(result.metrics[at], finding.comparison)
         and result.metrics[at].adjusted_p_value == finding.adjusted_p_value
-        and result.metrics[at].passed == (finding.adjusted_p_value > analysis.thresholds.alpha)
+        and result.metrics[at].passed
+          == (finding.adjusted_p_value > analysis.thresholds.alpha
+            and not finding.comparison.is_past_limit())
     }
   } else {
     result.metrics.size == analysis.comparisons.size
       and every at, comparison in analysis.comparisons {
         shows(result.metrics[at], comparison) and result.metrics[at].passed is none
       }
+  }
+
+  // No metric is shown as passed beside a limit that it's shown to be past.
+  claim every metric in result.metrics {
+    if metric.percentiles.any(it => it.past_limit == true) { metric.passed != true }
   }
 
   // The two lists name exactly the metrics that failed, and the critical ones among them.
