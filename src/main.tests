@@ -391,6 +391,90 @@ test "an upload is accepted if its worst canary would be exactly at alpha" with 
   })
 }
 
+fn span(first: Int, last: Int) -> List<Sample> {
+  List.filled_by(last - first + 1, i => Sample(F64(first + i)))
+}
+
+fn times(count: Int, sample: Sample) -> List<Sample> { List.filled(count, sample) }
+
+const plain = Metric {
+  name: "x",
+  weight: 1,
+  bad_direction: :increase,
+  tolerance: 0.0,
+  critical: false,
+}
+
+// `entries` is the JSON that goes between the list's brackets.
+fn with_entries(metric: Metric, samples: Samples, entries: Str) -> Text {
+  as_json(metric, samples).replace(`"baseline"`, "\"percentiles\":[{entries}],\"baseline\"")
+}
+
+test "bad percentiles are refused with the field that's wrong" with scenarios {
+  with_server(() => {
+    ann = sign_up("ann")
+    (team, samples) = (new_team(ann), Samples { baseline: span(1, 99), canary: span(1, 99) })
+    six = List.filled_by(6, i => json.object().put("at", 90 + i).put("limit", 1).finish())
+    for (entries, field) in [
+      (`{"at":49.99,"limit":1}`, "[0].at"),
+      (`{"at":100.01,"limit":1}`, "[0].at"),
+      (`{"at":99.999,"limit":1}`, "[0].at"),
+      (`{"limit":1}`, "[0].at"),
+      (`{"at":99}`, "[0]"),
+      (`{"at":99,"tolerance":null,"limit":null}`, "[0]"),
+      (`{"at":99,"limit":1},{"at":50,"limit":1},{"at":99.00,"tolerance":1}`, "[2].at"),
+      (six.join(",")[..], ""),
+      (`{"at":99,"tolerance":-1}`, "[0].tolerance"),
+      (`{"at":99,"limit":1e19}`, "[0].limit"),
+      (`{"at":99,"limit":"NaN"}`, "[0].limit"),
+      (`{"at":99,"tolerance":1,"limt":1}`, "[0].limt"),
+    ] {
+      reply = ann.post("{team}/analyses", plan([with_entries(plain, samples, entries)]))
+      expect reply.status() == 400 and reply.text_at("field") == "metrics[0].percentiles{field}"
+    }
+
+    either = Metric { ..plain, bad_direction: :either }
+    for entry in [`{"at":99,"limit":1}`, `{"at":99,"tolerance":1}`] {
+      reply = ann.post("{team}/analyses", plan([with_entries(either, samples, entry)]))
+      expect reply.status() == 400 and reply.text_at("field") == "metrics[0].percentiles"
+    }
+
+    expect stored_rows("analyses").is_empty() and stored_rows("uploads").is_empty()
+    _ = submit(ann, team, plan([with_entries(either, samples, "")]))
+    _ = submit(ann, team, plan([with_entries(plain, samples, six[..5].join(","))]))
+    _ = submit(ann, team, plan([
+      with_entries(plain, samples, `{"at":50,"tolerance":null,"limit":-1}`),
+    ]))
+  })
+}
+
+test "each of a metric's tests needs enough samples, and a limit doesn't" with scenarios {
+  with_server(() => {
+    ann = sign_up("ann")
+    team = new_team(ann)
+    for (top, entry, p_value) in [
+      (39, `{"at":100,"tolerance":0}`, some("0.050000000000")),
+      (38, `{"at":100,"tolerance":0}`, none),
+      (39, `{"at":95,"tolerance":0}`, none),
+      (39, `{"at":95,"limit":500}`, some("0.025000000000")),
+      (18, `{"at":95,"limit":1}`, none),
+    ] {
+      body = plan([with_entries(plain, Samples { baseline: span(1, top), canary: [100.0] }, entry)])
+      if p_value is some(expected) {
+        result = finished(ann, submit(ann, team, body))
+        expect result.json_at("metrics.0.p_value") == expected
+        expect result.json_at("failed_metrics") == `["x"]`
+        expect result.json_at("metrics.0.percentiles.0.past_limit")
+          == if entry.contains("limit") { "false" } else { "null" }
+      } else {
+        refused = ann.post("{team}/analyses", body)
+        expect refused.status() == 400 and refused.contains("too few samples")
+        expect refused.text_at("field") == "metrics[0]"
+      }
+    }
+  })
+}
+
 // The proofs cover each step from a parsed plan to a reply's record. This covers what's between and
 // around them: the JSON, the handlers, the store and the workers.
 test "any plan gets the reply that scoring it directly would give, even across a crash" (seed: u32)

@@ -1,7 +1,8 @@
 // What a pipeline uploads, and the checks that it has to pass before it's saved.
 import error
 import json { Json }
-import ./rank_sum { Direction, Sample, Samples, Tolerance }
+import ./percentiles { Entry }
+import ./rank_sum { Direction, Probability, Sample, Samples, Tolerance }
 import ./scoring { Metric, MetricName, Thresholds, Weight }
 
 const max_samples = 1_000_000
@@ -9,8 +10,9 @@ const max_samples = 1_000_000
 pub type Release = Text where 1 <= it.size <= 200
 type Side = List<Sample> where not it.is_empty(), "needs samples"
 type NewMetrics = List<NewMetric> where 1 <= it.size <= 200, "needs 1 to 200 metrics"
+type Entries = List<Entry> where it.size <= 5, "can have at most 5 entries"
 
-// Nothing here has a default, so that a metric can't lose its veto by an oversight.
+// Only `percentiles` has a default, so that a metric can't lose its veto by an oversight.
 pub data NewMetric {
   name: MetricName,
   weight: Weight,
@@ -19,6 +21,7 @@ pub data NewMetric {
   critical: Bool,
   baseline: Side,
   canary: Side,
+  percentiles: Entries = [],
 }
 
 pub data Submission {
@@ -30,7 +33,7 @@ pub data Submission {
 pub Submission is Json
 
 // One metric, ready to be compared.
-pub data Upload { metric: Metric, samples: Samples }
+pub data Upload { metric: Metric, samples: Samples, entries: List<Entry> = [] }
 
 spec fn is_upload_of(upload: Upload, new: NewMetric) -> Bool {
   upload.metric.name == new.name
@@ -40,6 +43,18 @@ spec fn is_upload_of(upload: Upload, new: NewMetric) -> Bool {
     and upload.metric.critical == new.critical
     and identical(upload.samples.baseline, new.baseline)
     and identical(upload.samples.canary, new.canary)
+    and identical(upload.entries, new.percentiles)
+}
+
+spec fn has_sound_entries(new: NewMetric) -> Bool {
+  (new.percentiles.is_empty() or new.bad_direction is not :either)
+    and every place, entry in new.percentiles {
+      every earlier in 0..place { new.percentiles[earlier].at != entry.at }
+    }
+}
+
+spec fn test_count(upload: Upload) -> Int {
+  1 + upload.entries.count(entry => entry.tolerance is not none)
 }
 
 // Returns the metrics in the plan's order, or fails with 400 if they can't be judged.
@@ -58,12 +73,30 @@ pub fn Submission.uploads(self) -> List<Upload> {
     }
   }
 
-  // The worst canary would fail each metric at this plan's own level, even at Holm's strictest
-  // step.
+  // A percentile needs one bad direction, and a metric names each of its own once.
+  claim if succeeds {
+    every new in @metrics { has_sound_entries(new) }
+  }
+
+  // Each of a metric's tests would fail the worst canary at this plan's own level, even at Holm's
+  // strictest step.
   claim if succeeds {
     every upload in result {
-      rank_sum.p_value_of_worst_canary(upload.samples, upload.metric.bad_direction) * result.size
+      rank_sum.p_value_of_worst_canary(upload.samples, upload.metric.bad_direction)
+          * test_count(upload) * result.size
         <= @thresholds.alpha
+    }
+  }
+
+  claim if succeeds {
+    every upload in result {
+      every entry in upload.entries {
+        if entry.tolerance is not none {
+          percentiles.p_value_of_worst_canary(entry.at, upload.samples) * test_count(upload)
+              * result.size
+            <= @thresholds.alpha
+        }
+      }
     }
   }
 
@@ -74,28 +107,54 @@ pub fn Submission.uploads(self) -> List<Upload> {
 
   var uploads = List<Upload>(), names = Set<Text>()
   for at, new in @metrics {
-    NewMetric { name, weight, bad_direction, tolerance, critical, baseline, canary } = new
+    NewMetric { name, weight, bad_direction, tolerance, critical, baseline, canary, .. } = new
     if names.has(name) {
       fail refusal("metrics[{at}].name", "two metrics have the same name")
     }
 
     names.add(name)
+    check_entries(new, at)
 
-    // Such a metric could pass however bad the canary was, even if it's critical.
-    samples = Samples { baseline, canary }
-    if rank_sum.p_value_of_worst_canary(samples, bad_direction) * @metrics.size
-        > @thresholds.alpha {
+    // Such a test could pass however bad the canary was, even if its metric is critical.
+    metric = Metric { name, weight, bad_direction, tolerance, critical }
+    upload = Upload { metric, samples: Samples { baseline, canary }, entries: new.percentiles }
+    smallest = smallest_p_values(upload)
+    if smallest.any(p => p * smallest.size * @metrics.size > @thresholds.alpha) {
       fail refusal(
         "metrics[{at}]",
         "a metric has too few samples to show even the worst regression",
       )
     }
 
-    metric = Metric { name, weight, bad_direction, tolerance, critical }
-    uploads.push(Upload { metric, samples })
+    uploads.push(upload)
   }
 
   uploads
+}
+
+// `at` is the metric's position in the plan.
+fn check_entries(new: NewMetric, at: Int) {
+  claim succeeds == has_sound_entries(new)
+
+  if new.bad_direction is :either and not new.percentiles.is_empty() {
+    fail refusal(
+      "metrics[{at}].percentiles",
+      "a metric that's bad on either can't have percentiles",
+    )
+  }
+
+  for place, entry in new.percentiles {
+    if new.percentiles[..place].any(earlier => earlier.at == entry.at) {
+      fail refusal("metrics[{at}].percentiles[{place}].at", "two percentiles are the same")
+    }
+  }
+}
+
+// Returns the smallest p-value that each of a metric's tests could give.
+fn smallest_p_values(upload: Upload) -> List<Probability> {
+  tested = upload.entries.filter(entry => entry.tolerance is not none)
+  [rank_sum.p_value_of_worst_canary(upload.samples, upload.metric.bad_direction)]
+    + tested.map(entry => percentiles.p_value_of_worst_canary(entry.at, upload.samples))
 }
 
 fn refusal(field: Str, take reason: error.Sentence) -> error.Error {

@@ -1,3 +1,5 @@
+import ./percentiles { Percent }
+
 // Returns a plan of `count` metrics that have `size` samples on each side. Every metric is critical
 // and has the same samples on both sides, except the last, whose canary is worse in every sample.
 fn plan(count: Int, size: Int, bad_direction: Direction = :increase) -> Submission {
@@ -77,4 +79,29 @@ test "a plan is refused if it has no weight, a repeated name or too many samples
   expect refused_field(weightless) == "metrics"
   expect refused_field(repeated) == "metrics[1].name"
   expect refused_field(plan(2, 250_001)) == "metrics" and refused_field(plan(2, 250_000)) is none
+}
+
+test "a plan is accepted just if an entry's test could fail the worst canary by itself" {
+  (count, size, at) = (each(1, 3), each(2..=12), each(Percent(50), Percent(80), Percent(100)))
+  var submission = plan(count, 10)
+  edit last = submission.metrics[count - 1]
+  last.baseline = List.filled_by(size, i => Sample(F64(i)))
+  last.canary = List.filled(each(2, 3, 6), Sample(100.0))
+
+  // The metric's own tolerance leaves the rank-sum test nothing to find.
+  last.tolerance = 1000.0
+  last.percentiles = [Entry { at, tolerance: 0.0 }, Entry { at: 99, limit: 1000.0 }]
+  samples = Samples { baseline: last.baseline, canary: last.canary }
+  metric = Metric {
+    name: "m",
+    weight: 1,
+    bad_direction: :increase,
+    tolerance: 1000.0,
+    critical: true,
+  }
+
+  steady = scoring.compare(metric, samples)
+  by_entry = scoring.compare(metric, samples, last.percentiles)
+  report = scoring.judge(List.filled(count - 1, steady) + [by_entry], Thresholds {})
+  expect (refused_field(submission) is none) == (report.verdict is :fail)
 }

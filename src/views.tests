@@ -33,7 +33,7 @@ test "an analysis from before percentiles keeps its figures, and a pending one f
   var analysis = saved<Analysis>(each(finished_row, pending_row))
   if analysis.report is none {
     upload = saved<Upload>(upload_row)
-    analysis.record(scoring.compare(upload.metric, upload.samples))
+    analysis.record(scoring.compare(upload.metric, upload.samples, upload.entries))
   }
 
   shown = details("id", analysis)

@@ -67,7 +67,7 @@ fn score(operator: Operator, which: AnalysisId) {
     pending = database.state().uploads.all().under((which.team, which.id)).limit(1).to_list()
     [((_, _, position), stored)] = pending else return
     upload = access.scorer_for(operator, which.team).open(stored)
-    comparison = cores.compute(() => scoring.compare(upload.metric, upload.samples))
+    comparison = cores.compute(() => scoring.compare(upload.metric, upload.samples, upload.entries))
       else fail error.unavailable("the comparison was interrupted")
     save(operator, which, position, comparison)
   }
