@@ -475,6 +475,136 @@ test "each of a metric's tests needs enough samples, and a limit doesn't" with s
   })
 }
 
+// Returns these fields of the object at `path`, as JSON, with a space between them.
+fn fields(reply: Reply, path: Str, names: [Str]) -> Text {
+  names.map(name => reply.json_at(if path == "" { name } else { "{path}.{name}" })).join(" ")
+}
+
+fn outcome(reply: Reply) -> Text {
+  fields(reply, "", ["verdict", "score", "failed_metrics", "vetoed_by"])
+}
+
+fn reading(reply: Reply, entry: Int) -> Text {
+  names = ["baseline", "canary", "worse_count", "p_value", "past_limit"]
+  fields(reply, "metrics.0.percentiles.{entry}", names)
+}
+
+fn p_values(reply: Reply, metric: Int) -> Text {
+  fields(reply, "metrics.{metric}", ["whole_p_value", "p_value", "adjusted_p_value"])
+}
+
+test "a percentile catches a slow tail that the ordinary samples outvote" with scenarios {
+  with_server(() => {
+    ann = sign_up("ann")
+    (team, x) = (new_team(ann), Metric { ..plain, tolerance: 5.0, critical: true })
+    samples = Samples { baseline: span(101, 200), canary: span(101, 190) + times(10, 2000.0) }
+    without = finished(ann, submit(ann, team, plan([as_json(x, samples)])))
+    expect outcome(without) == `"pass" 100.00 [] []`
+
+    body = plan([with_entries(x, samples, `{"at":99,"tolerance":5}`)])
+    result = finished(ann, submit(ann, team, body))
+    expect outcome(result) == `"fail" 0.00 ["x"] ["x"]`
+    expect result.json_at("metrics.0.percentiles")
+      == `[{"at":99.00,"tolerance":5,"limit":null,"baseline":199,"canary":2000,`
+        + `"worse_count":10,"p_value":0.004829057971,"past_limit":null}]`
+    expect p_values(result, 0)
+      == "{without.json_at("metrics.0.p_value")} 0.009658115942 0.009658115942"
+  })
+}
+
+test "a metric that fails by both a tolerance and a limit is named once" with scenarios {
+  with_server(() => {
+    ann = sign_up("ann")
+    x = Metric { ..plain, bad_direction: :decrease, tolerance: 0.001, critical: true }
+    samples = Samples {
+      baseline: times(1, 1.0) + times(59, 0.999),
+      canary: times(24, 0.5) + times(36, 0.999),
+    }
+
+    body = plan([with_entries(x, samples, `{"at":95,"tolerance":0.001,"limit":0.99}`)])
+    result = finished(ann, submit(ann, new_team(ann), body))
+    expect reading(result, 0) == "0.999 0.5 24 0.000002504094 true"
+    expect result.json_at("metrics.0.p_value") == "0.000005008188"
+    expect outcome(result) == `"fail" 0.00 ["x"] ["x"]`
+  })
+}
+
+test "a percentile that's exactly at its tolerance and its limit is within them" with scenarios {
+  with_server(() => {
+    ann = sign_up("ann")
+    (odd, shown, p_value, expected) = each(
+      (0.8, "0.1 0.8 0 1.000000000000 false", "1.000000000000", `"pass" 100.00 [] []`),
+      (0.81, "0.1 0.81 5 0.016253869969 true", "0.032507739938", `"fail" 0.00 ["x"] []`),
+    )
+
+    (x, entry) = (Metric { ..plain, tolerance: 1.0 }, `{"at":100,"tolerance":0.7,"limit":0.8}`)
+    body = plan([with_entries(x, burst(10, 0.1, 5, Sample(odd)), entry)])
+    result = finished(ann, submit(ann, new_team(ann), body))
+    expect reading(result, 0) == shown and outcome(result) == expected
+    expect p_values(result, 0) == "1.000000000000 {p_value} {p_value}"
+  })
+}
+
+test "a limit fails a metric whose baseline is as bad, but not until the analysis finishes"
+    with scenarios {
+  with_server(() => {
+    ann = sign_up("ann")
+    team = new_team(ann)
+    (critical, expected) =
+      each((false, `"marginal" 80.00 ["x"] []`), (true, `"fail" 80.00 ["x"] ["x"]`))
+    samples = Samples { baseline: span(1, 25), canary: span(1, 25) }
+    body = plan([
+      with_entries(
+        Metric { ..plain, critical },
+        samples,
+        `{"at":56,"limit":14},{"at":90,"limit":22}`,
+      ),
+      as_json(Metric { ..plain, name: "y", weight: 4 }, burst(10, 1.0, 0, 1.0)),
+    ])
+
+    set_disk_fault(:slow(1s))
+    path = submit(ann, team, body)
+    expect becomes_true(10s, () => ann.get(path).int_at("metrics.size") == 1)
+    pending = ann.get(path)
+    expect outcome(pending) == "null null [] []" and pending.json_at("metrics.0.passed") == "null"
+
+    result = finished(ann, path)
+    for reply in [pending, result] {
+      expect reading(reply, 0) == "14 14 null null false"
+      expect reading(reply, 1) == "23 23 null null true"
+      expect reply.json_at("metrics.0.p_value") == reply.json_at("metrics.0.whole_p_value")
+    }
+
+    expect fields(result, "metrics.0", ["adjusted_p_value", "passed"]) == "1.000000000000 false"
+    expect outcome(result) == expected
+  })
+}
+
+test "a metric with several tests takes one place in Holm's order" with scenarios {
+  with_server(() => {
+    ann = sign_up("ann")
+    body = plan([
+      as_json(
+        Metric { ..plain, name: "y" },
+        Samples { baseline: span(1, 10), canary: span(5, 14) },
+      ),
+      with_entries(
+        plain,
+        Samples { baseline: span(1, 10), canary: span(1, 3) + span(21, 27) },
+        `{"at":100,"tolerance":0},{"at":50,"limit":30},{"at":90,"tolerance":12}`,
+      ),
+    ])
+
+    result = finished(ann, submit(ann, new_team(ann), body))
+    expect reading(result, 0) == "10 27 7 0.001547987616 null"
+    expect reading(result, 1) == "5 22 null null false"
+    expect reading(result, 2) == "9 26 6 0.028637770897 null"
+    expect p_values(result, 0) == "0.032843317673 0.004643962848 0.009287925696"
+    expect p_values(result, 1) == "0.006906406287 0.006906406287 0.009287925696"
+    expect outcome(result) == `"fail" 0.00 ["x","y"] []`
+  })
+}
+
 // The proofs cover each step from a parsed plan to a reply's record. This covers what's between and
 // around them: the JSON, the handlers, the store and the workers.
 test "any plan gets the reply that scoring it directly would give, even across a crash" (seed: u32)
@@ -769,7 +899,12 @@ fn set_up_customer(name: Str) -> Customer {
   metrics = ["increase", "decrease", "either"].map(
     bad => metric(bad, 1, 30).replace(`n":"increase"`, "n\":\"{bad}\"")
   )
-  body = plan(metrics, name).replace(
+  tail = with_entries(
+    plain,
+    Samples { baseline: span(0, 19), canary: span(0, 19) },
+    `{"at":99,"tolerance":1,"limit":30}`,
+  )
+  body = plan(metrics + [tail], name).replace(
     `"metrics"`,
     `"thresholds":{"alpha":0.01,"pass_score":90,"marginal_score":60},"metrics"`,
   )
