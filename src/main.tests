@@ -9,6 +9,7 @@ import server/scenarios {
   Reply, TestClient, anonymous, as_user, becomes_true, checkpoint, kill, move_clock, set_disk_fault,
   start, stored_rows, wait,
 }
+import ./percentiles { Entry, Percent, Reading }
 import ./rank_sum { Direction, Sample, Samples, Tolerance }
 import ./scoring { Alpha, Comparison, Metric, MetricName, Score, Thresholds, Weight }
 
@@ -605,6 +606,34 @@ test "a metric with several tests takes one place in Holm's order" with scenario
   })
 }
 
+// Returns up to five entries, with a tolerance only if `may_test`.
+fn any_entries(edit rng: random.Rng, metric: Metric, may_test: Bool) -> List<Entry> {
+  if metric.bad_direction is :either { return [] }
+  List.filled_by(rng.below(6), place => {
+    at = Percent.units(10_000 - 1000 * place - rng.below(1000))
+    (tolerance, limit) = (Tolerance(F64(rng.below(8)) / 2.0), Sample(F64(rng.below(30) - 10)))
+    match if may_test { rng.below(3) } else { 0 } {
+      0 => Entry { at, limit }
+      1 => Entry { at, tolerance }
+      else => Entry { at, tolerance, limit }
+    }
+  })
+}
+
+fn entry_json(entry: Entry) -> json.Writer {
+  json.object().put("at", entry.at).put("tolerance", entry.tolerance).put("limit", entry.limit)
+}
+
+fn reading_json(reading: Reading) -> Text {
+  entry_json(reading.entry)
+    .put("baseline", reading.baseline)
+    .put("canary", reading.canary)
+    .put("worse_count", reading.worse_count)
+    .put("p_value", reading.p_value)
+    .put("past_limit", reading.past_limit)
+    .finish()
+}
+
 // The proofs cover each step from a parsed plan to a reply's record. This covers what's between and
 // around them: the JSON, the handlers, the store and the workers.
 test "any plan gets the reply that scoring it directly would give, even across a crash" (seed: u32)
@@ -622,9 +651,20 @@ test "any plan gets the reply that scoring it directly would give, even across a
     .put("pass_score", pass_score)
     .put("marginal_score", marginal_score)
     .finish()
-  body = plan(metrics.map(((metric, samples)) => as_json(metric, samples)))
-    .replace(`"metrics"`, "\"thresholds\":{sent},\"metrics\"")
-  comparisons = metrics.map(((metric, samples)) => scoring.compare(metric, samples))
+
+  // At a lower alpha, these samples could be too few for a percentile's test.
+  planned = metrics.map(((metric, samples)) => {
+    (metric, samples, any_entries(edit rng, metric, may_test: alpha == 0.5))
+  })
+
+  lines = planned.map(((metric, samples, entries)) => {
+    if entries.is_empty() { return as_json(metric, samples) }
+    with_entries(metric, samples, entries.map(entry => entry_json(entry).finish()).join(","))
+  })
+
+  body = plan(lines).replace(`"metrics"`, "\"thresholds\":{sent},\"metrics\"")
+  comparisons =
+    planned.map(((metric, samples, entries)) => scoring.compare(metric, samples, entries))
   report = scoring.judge(comparisons, Thresholds { alpha, pass_score, marginal_score })
   crash_after = 100ms * rng.below(8)
 
@@ -643,7 +683,7 @@ test "any plan gets the reply that scoring it directly would give, even across a
     expect result.json_at("score") == "{report.score}"
     expect result.int_at("metrics.size") == metrics.size
     for at, finding in report.findings {
-      Comparison { metric, baseline, canary, p_value, .. } = finding.comparison
+      Comparison { metric, baseline, canary, p_value, whole_p_value, readings } = finding.comparison
       expect result.json_at("metrics.{at}")
         == json.object()
           .put("name", metric.name)
@@ -656,8 +696,8 @@ test "any plan gets the reply that scoring it directly would give, even across a
             json.object().put("count", baseline.count).put("median", baseline.median),
           )
           .object("canary", json.object().put("count", canary.count).put("median", canary.median))
-          .put("whole_p_value", p_value)
-          .put("percentiles", List<Int>())
+          .put("whole_p_value", whole_p_value)
+          .raw("percentiles", "[{readings.map(reading_json).join(",")}]")
           .put("p_value", p_value)
           .put("adjusted_p_value", finding.adjusted_p_value)
           .put("passed", finding.passed)

@@ -14,6 +14,7 @@ data Joined is Json { token: Text }
 data Created is Json { id: Text }
 data Key is Json { key: Text }
 data Result is Json { verdict: Text?, vetoed_by: List<Text> }
+data Entry is Json { at: Int, tolerance: F64, limit: F64 }
 
 const max_samples = 1_000_000
 
@@ -31,16 +32,19 @@ fn samples(edit rng: random.Rng, count: Int, shift: F64) -> List<F64> {
 }
 
 // Returns a plan with as many samples as are allowed. Only its first metric regresses.
-fn largest_plan(metric_count: Int) -> Text {
+fn largest_plan(metric_count: Int, has_percentiles: Bool) -> Text {
+  (bad_direction, entry_count) = if has_percentiles { ("increase", 5) } else { ("either", 0) }
+  entries = List.filled_by(entry_count, i => Entry { at: 60 + 10 * i, tolerance: 0.05, limit: 1.0 })
   var rng = random.new(1)
   per_side = max_samples / metric_count / 2
   metrics = List.filled_by(metric_count, at => {
     json.object()
       .put("name", "metric {at}")
       .put("weight", 1)
-      .put("bad_direction", "either")
+      .put("bad_direction", bad_direction)
       .put("tolerance", 0.05)
       .put("critical", true)
+      .put("percentiles", entries)
       .put("baseline", samples(edit rng, per_side, 0.0))
       .put("canary", samples(edit rng, per_side, if at == 0 { 0.2 } else { 0.0 }))
       .finish()
@@ -69,8 +73,9 @@ fn main() {
   key = api.post_json<Key>("/teams/{team}/keys", `{"label":"pipeline"}`).key
   api.auth = web.bearer_from_secret(copy key, url)
 
-  for metric_count in [1, 200] {
-    id = api.post_json<Created>("/teams/{team}/analyses", largest_plan(metric_count)).id
+  for (metric_count, has_percentiles) in [(1, false), (200, false), (1, true), (200, true)] {
+    plan = largest_plan(metric_count, has_percentiles)
+    id = api.post_json<Created>("/teams/{team}/analyses", plan).id
 
     // Scoring has hardly begun, so this shows that the job is really on the disk.
     _ = exec.stop(server, :kill, 0s)
