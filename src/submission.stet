@@ -2,8 +2,8 @@
 import error
 import json { Json }
 import ./percentiles { Entry }
-import ./rank_sum { Direction, Probability, Sample, Samples, Tolerance }
-import ./scoring { Metric, MetricName, Thresholds, Weight }
+import ./rank_sum { Direction, Sample, Samples, Tolerance }
+import ./scoring { Alpha, Metric, MetricName, Thresholds, Weight }
 
 const max_samples = 1_000_000
 
@@ -118,8 +118,7 @@ pub fn Submission.uploads(self) -> List<Upload> {
     // Such a test could pass however bad the canary was, even if its metric is critical.
     metric = Metric { name, weight, bad_direction, tolerance, critical }
     upload = Upload { metric, samples: Samples { baseline, canary }, entries: new.percentiles }
-    smallest = smallest_p_values(upload)
-    if smallest.any(p => p * smallest.size * @metrics.size > @thresholds.alpha) {
+    if not has_enough_samples(upload, @metrics.size, @thresholds.alpha) {
       fail refusal(
         "metrics[{at}]",
         "a metric has too few samples to show even the worst regression",
@@ -150,11 +149,14 @@ fn check_entries(new: NewMetric, at: Int) {
   }
 }
 
-// Returns the smallest p-value that each of a metric's tests could give.
-fn smallest_p_values(upload: Upload) -> List<Probability> {
-  tested = upload.entries.filter(entry => entry.tolerance is not none)
-  [rank_sum.p_value_of_worst_canary(upload.samples, upload.metric.bad_direction)]
-    + tested.map(entry => percentiles.p_value_of_worst_canary(entry.at, upload.samples))
+fn has_enough_samples(upload: Upload, metric_count: Size, alpha: Alpha) -> Bool {
+  tests = 1 + upload.entries.count(entry => entry.tolerance is not none)
+  whole = rank_sum.p_value_of_worst_canary(upload.samples, upload.metric.bad_direction)
+  whole * tests * metric_count <= alpha and upload.entries.all(entry => {
+    entry.tolerance is none
+      or percentiles.p_value_of_worst_canary(entry.at, upload.samples) * tests * metric_count
+        <= alpha
+  })
 }
 
 fn refusal(field: Str, take reason: error.Sentence) -> error.Error {
