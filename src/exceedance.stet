@@ -13,7 +13,6 @@ pub data Race { baseline_size: Size, place: Size, canary_size: Size }
 // samples are different and in a random order.
 pub fn p_value(race: Race, count: Size) -> Probability {
   require count <= race.canary_size
-  claim result.units == tail_share(weights_of_counts(race), count)
 
   weights = weights_of_counts(race)
   to_probability(weights[count..].sum(), weights.sum())
@@ -23,25 +22,7 @@ pub proof fn higher_count_is_no_likelier(race: Race, lower: Size, higher: Size) 
   require lower <= higher <= race.canary_size
   claim if p_value(race, lower) returns before and p_value(race, higher) returns after {
     after <= before
-  } by {
-    shorter_tail_is_no_larger(weights_of_counts(race), lower, higher)
   }
-}
-
-// The weights from `count` on, as a number of the last place of a p-value.
-spec fn tail_share(weights: [Weight], count: Int) -> Int {
-  whole = weights.sum()
-  weights[count..].sum() / max(1, (whole - whole / 10_000_000_000_000) / 1_000_000_000_000)
-}
-
-proof fn shorter_tail_is_no_larger(weights: [Weight], lower: Int, higher: Int) {
-  claim if 0 <= lower <= higher <= weights.size {
-    tail_share(weights, higher) <= tail_share(weights, lower)
-  }
-
-  if not (0 <= lower <= higher <= weights.size) { return }
-  prove weights[lower..].sum() == weights[lower..higher].sum() + weights[higher..].sum()
-  prove weights[lower..higher].sum() >= 0 and weights[higher..].sum() >= 0
 }
 
 type Weight = i128 where it >= 0

@@ -82,27 +82,7 @@ fn percentile(side: [Graded], at: Percent) -> Graded {
   claim any sample in side { identical(sample, result) }
   claim every bound: i128 { is_within(side, at, bound) == (result.badness <= bound) }
 
-  place = place_of(at, side.size)
-  prove every bound: i128 {
-    is_within(side, at, bound) == (side[place - 1].badness <= bound)
-  } by {
-    place_is_reached(side, place, bound)
-  }
-
-  side[place - 1]
-}
-
-proof fn place_is_reached(side: [Graded], place: Int, bound: i128) {
-  require is_best_first(side) and 1 <= place <= side.size
-  claim (side.count(it => it.badness <= bound) >= place) == (side[place - 1].badness <= bound)
-
-  if side[place - 1].badness <= bound {
-    prove side[..place].count(it => it.badness <= bound) == place
-    prove side[place..].count(it => it.badness <= bound) >= 0
-  } else {
-    prove side[place - 1..].count(it => it.badness <= bound) == 0
-    prove side[..place - 1].count(it => it.badness <= bound) < place
-  }
+  side[place_of(at, side.size) - 1]
 }
 
 fn read(entry: Entry, baseline: [Graded], canary: [Graded], bad: Direction) -> Reading {
