@@ -939,12 +939,11 @@ fn set_up_customer(name: Str) -> Customer {
   metrics = ["increase", "decrease", "either"].map(
     bad => metric(bad, 1, 30).replace(`n":"increase"`, "n\":\"{bad}\"")
   )
-  tail = with_entries(
-    plain,
-    Samples { baseline: span(0, 19), canary: span(0, 19) },
-    `{"at":99,"tolerance":1,"limit":30}`,
+  tail = metrics[0].replace(
+    `"baseline"`,
+    `"percentiles":[{"at":99,"tolerance":1,"limit":30}],"baseline"`,
   )
-  body = plan(metrics + [tail], name).replace(
+  body = plan([tail] + metrics[1..], name).replace(
     `"metrics"`,
     `"thresholds":{"alpha":0.01,"pass_score":90,"marginal_score":60},"metrics"`,
   )
