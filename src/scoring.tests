@@ -1,4 +1,5 @@
 import random
+import ./percentiles { Percent }
 
 fn metric(name: MetricName, weight: Weight, critical: Bool = false) -> Metric {
   Metric { name, weight, bad_direction: :increase, tolerance: 0.0, critical }
@@ -170,4 +171,18 @@ test "a metric that's past a limit fails though its baseline is as bad, and keep
   expect report.findings.map(it => it.passed) == [true, not is_past]
   expect report.score == if is_past { 80 } else { 100 }
   expect report.verdict == if not is_past { :pass } else if critical { :fail } else { :marginal }
+}
+
+test "percentiles with tolerances raise no more false alarms, even where samples tie" {
+  set_time_limit(120s)
+  (noise, (baseline_size, canary_size)) = (each(Noise.all), each((30, 30), (300, 30)))
+  entries = [Percent(50), Percent(90), Percent(100)].map(at => Entry { at, tolerance: 0.0 })
+  var rng = random.new(1), alarms = 0
+  for _ in 0..400 {
+    baseline = draw(edit rng, noise, baseline_size)
+    samples = Samples { baseline, canary: draw(edit rng, noise, canary_size) }
+    if judge([compare(metric("m", 1), samples, entries)], Thresholds {}).score < 100 { alarms += 1 }
+  }
+
+  expect alarms <= 29  // That's the 20 that are due, and two standard deviations.
 }
