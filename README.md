@@ -1,6 +1,6 @@
 # Many-Metric Canary Scoring
 
-An HTTP service that judges a canary release against its baseline. A team's pipeline uploads samples and a scoring plan. A background job gives each metric a rank-sum test, corrects the family by Holm's method, adds the passing metrics' weights into a score from 0 to 100, and answers `pass`, `marginal` or `fail`. A critical metric that fails vetoes any score.
+An HTTP service that judges a canary release against its baseline. A team's pipeline uploads samples and a scoring plan. A background job gives each metric a rank-sum test, and any tests and limits that the plan sets on its percentiles. It corrects the family by Holm's method, adds the passing metrics' weights into a score from 0 to 100, and answers `pass`, `marginal` or `fail`. A critical metric that fails vetoes any score.
 
 ## Running it
 
@@ -54,24 +54,60 @@ That scores 97, and fails with `"vetoed_by": ["error_rate"]`.
 
 A team's key works only on the routes marked \*. Lists of teams and analyses take `limit`, and `from`, which is the last page's `next`.
 
-Every field of a metric is required. `bad_direction` is `increase`, `decrease` or `either`, and `tolerance` is in the metric's own unit. A plan may also have `"thresholds": {"alpha": 0.05, "pass_score": 95, "marginal_score": 75}`, which are the defaults. A metric fails if its adjusted p-value is at most `alpha`. NOTES.md has the limits and the details of the test.
+Every field of a metric is required, apart from `percentiles`. `bad_direction` is `increase`, `decrease` or `either`, and `tolerance` is in the metric's own unit. A plan may also have `"thresholds": {"alpha": 0.05, "pass_score": 95, "marginal_score": 75}`, which are the defaults. A metric fails if its adjusted p-value is at most `alpha`, or if it's past a percentile's limit. NOTES.md has the limits on an upload and the details of the tests.
 
-A tolerance moves each canary sample toward the good side, but stops at the baseline's best sample. That keeps a burst of bad samples in view where most samples sit at the baseline's best, as error counts and success rates do. Where they don't, a tolerance can still hide a regression that hits only some samples. One baseline sample that's better than the usual value can be enough for that.
+A tolerance moves each canary sample toward the good side, but stops at the baseline's best sample. That keeps a burst of bad samples in view where most samples sit at the baseline's best, as error counts and success rates do. Where they don't, a tolerance can still hide a regression that hits only some samples. One baseline sample that's better than the usual value can be enough for that. A percentile can catch those.
+
+## Catching a slow tail
+
+In the rank-sum test, a canary's ordinary samples can outvote a few very bad ones. So a metric may have up to five `percentiles`. Here the slowest tenth of the canary's requests take 2 seconds:
+
+```sh
+id=$(post /teams/$team/analyses $key '{
+  "release": "v2.4.1",
+  "metrics": [
+    {"name": "latency_ms", "weight": 1, "bad_direction": "increase", "tolerance": 5, "critical": true,
+     "percentiles": [{"at": 99, "tolerance": 50, "limit": 800}],
+     "baseline": ['$(seq -s, 101 200)'],
+     "canary": ['$(seq -s, 101 190)', 2000, 2000, 2000, 2000, 2000, 2000, 2000, 2000, 2000, 2000]}
+  ]
+}' | field id)
+
+sleep 1
+curl -s 127.0.0.1:8080/teams/$team/analyses/$id -H "Authorization: Bearer $key"
+```
+
+Without `percentiles`, that passes with 100. With them it fails, and the metric shows why:
+
+```json
+"percentiles": [{"at": 99.00, "tolerance": 50, "limit": 800, "baseline": 199, "canary": 2000,
+                 "worse_count": 10, "p_value": 0.004829057971, "past_limit": true}]
+```
+
+An entry needs a `tolerance`, a `limit` or both, in the metric's own unit, and what doesn't apply is shown as null.
+- `at` is from 50 to 100, and counts from the best sample. So for `decrease`, 100 is the lowest. A metric that's bad on `either` can't have entries.
+- A `tolerance` adds a test of how many canary samples are worse than the baseline's percentile by more than it. The metric's `p_value` is the smallest of its tests', times their number, so each test that you add calls for more samples. `whole_p_value` is the rank-sum test's own.
+- A `limit` is absolute. If the canary's percentile is worse, the metric fails, even if the baseline's is as bad.
+
+**`alpha` doesn't bound the false alarms of a limit.** A healthy canary fails whenever its percentile happens to be past one, which is often if the service runs near that limit or the samples are few. With under 100 samples, the 99th percentile is simply the worst one.
 
 ## What's proved
 The proofs are about calls that return, and take Stet's libraries, such as the store, as given.
 
 **Scoring**
 
-Each step is proved by itself. Reading the JSON, passing one step's answer to the next and writing the reply are only tested. So is working out a metric's p-value, on which every verdict rests.
+Each step is proved by itself. Reading the JSON, passing one step's answer to the next and writing the reply are only tested. So is working out each test's p-value, on which every verdict rests.
 - Tied samples share the average of their ranks, and the doubled ranks add up to exactly n(n+1).
-- When a parsed plan is accepted, its metrics and samples are passed on unchanged. Its names differ, some metric has weight, and each has enough samples for the worst canary to fail it at the plan's own `alpha`. The worst canary's p-value is only tested, and so is that a good plan is accepted.
-- A tolerance never makes a canary sample count as better than the baseline's best, unless it really is better. A sample that's worse than that best by no more than the tolerance never counts as worse than any baseline sample. Any other that's worse is moved by exactly the tolerance. Reading the samples as decimals of 18 places, and working out the p-value from the moved ones, are only tested.
+- When a parsed plan is accepted, its metrics, percentiles and samples are passed on unchanged. Its names differ, some metric has weight, no metric repeats a percentile, and one that's bad on `either` has none. Each metric has enough samples for each of its tests to fail the worst canary at the plan's own `alpha`. The worst canary's p-values are only tested, and so is that a good plan is accepted.
+- A metric's tolerance never makes a canary sample count as better than the baseline's best, unless it really is better. A sample that's worse than that best by no more than the tolerance never counts as worse than any baseline sample. Any other that's worse is moved by exactly the tolerance. Reading the samples as decimals of 18 places, and working out the p-value from the moved ones, are only tested.
 - A metric is tested with its own direction and tolerance, and each side's count and median come from its own samples. Working out the median is only tested.
-- Each metric's comparison is judged once, smallest p-value first. The p-values, once rounded to 12 places, are adjusted exactly by Holm's method. The adjusted ones never exceed one and never decrease, and a metric fails exactly when its own is at most `alpha`.
+- A side's percentile is its best sample that at least `at` percent of them are no worse than. `worse_count` is the number of canary samples that are worse than the baseline's percentile by more than the entry's tolerance, and `past_limit` is true exactly when the canary's percentile is worse than the limit.
+- Making canary samples worse never raises an entry's p-value, or brings it back within its limit. This and the last begin once the numbers are read as decimals, which is only tested.
+- A metric's p-value is the smallest of its tests', times their number, and at most 1. If no entry has a tolerance, it's the rank-sum test's.
+- Each metric's comparison is judged once, smallest p-value first. The p-values, once rounded to 12 places, are adjusted exactly by Holm's method. The adjusted ones never exceed one and never decrease, and a metric fails exactly when its own is at most `alpha` or it's past a limit. So one that's past a limit never passes, and is never shown as passed.
 - The score is the passing metrics' share of the weight, rounded down to a hundredth, and lies between 0 and 100.
 - A critical metric that fails makes the verdict fail. Otherwise the verdict follows the score's thresholds.
-- If no metric's p-value is as low as `alpha`, the release passes with 100. If a critical one's is at most `alpha` divided by the number of metrics, it fails.
+- If no metric's p-value is as low as `alpha`, and none is past a limit, the release passes with 100. If a critical metric is past a limit, or its p-value is at most `alpha` divided by the number of metrics, the release fails.
 - An analysis is shown as it was judged. `failed_metrics` names exactly the metrics that failed, and `vetoed_by` exactly the critical ones among them. With a veto the verdict is `fail`, and without one it follows the score.
 
 **Stored data, for every route and job**
@@ -94,10 +130,12 @@ Each step is proved by itself. Reading the JSON, passing one step's answer to th
 ## What's only tested
 - The exact p-values, against published examples and a plain count of all splits: every case of up to eight samples, random ones of up to ten a side, and small canaries beside large baselines that have three values.
 - That rounding never lets a metric with an exact p-value pass, against counts in whole numbers for up to 100,000 samples, and with a metric exactly at `alpha` in a plan of every size.
+- The percentiles' p-values, against every order of up to ten samples, and against counts in whole numbers for up to a million.
 - The estimated p-values, against the exact ones for samples of many shapes, and against the textbook's formula for large ones. In 10,000 trials, with true values down to 0.000000001, no p-value was out by more than a factor of 1.4. That's no guarantee, and a metric that's very near its limit can still fall on the wrong side.
-- The rate of false alarms when the canary is the same as the baseline.
+- The rate of false alarms when the canary is the same as the baseline, with and without tolerances on percentiles.
 - That a plan is accepted only if a canary that's worse in every sample would fail it.
 - That a plan gets the reply that scoring it directly would give, through the JSON, the handlers, the store and the workers.
+- That analyses saved before there were percentiles keep their figures, and that a pending one finishes.
 - That an accepted analysis gets its verdict through crashes, power failures and a full disk.
 - That teams take turns on the workers, and that no route lets one team see or change another's data, or tell that it has an analysis. The time that a reply takes isn't compared.
 - The largest uploads, on the built server. A million samples are scored in under two seconds.
