@@ -8,7 +8,7 @@ An HTTP service that judges a canary release against its baseline. A team's pipe
 
 It serves at http://127.0.0.1:8080, and keeps its data in data/. `HOST`, `PORT` and `DATA` change those, `HOSTS` lists the names that it answers to, and `WORKERS` is how many analyses are scored at once (4).
 
-**Don't open it to strangers.** It's for one company's own engineers. Anyone who can reach it may sign up and create 100 teams, and limits and turns go by team. One full team can take 1.4 GB of memory, so one person could hold up everyone's analyses or have their uploads refused.
+**Don't open it to strangers.** It's for one company's own engineers. Anyone who can reach it may sign up and create 100 teams, and limits and turns go by team. One full team can take 3.2 GB of memory, so one person could hold up everyone's analyses or have their uploads refused.
 
 In another shell, sign up, create a team and a key for its pipeline, upload an analysis, and watch it:
 

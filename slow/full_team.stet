@@ -1,5 +1,5 @@
 // Fills a team with as many of the widest analyses as it may have, and deletes it. That takes about
-// 20 minutes. Run it against a new server:
+// 25 minutes. Run it against a new server:
 //
 //     stet build && DATA=$(mktemp -d) tmp/main &
 //     URL=http://127.0.0.1:8080 stet run slow/full_team.stet
@@ -10,8 +10,10 @@ import web
 
 data Joined is Json { token: Text }
 data Created is Json { id: Text }
+data Entry is Json { at: Int, tolerance: F64, limit: F64 }
 
 fn widest_plan() -> Text {
+  entries = List.filled_by(5, i => Entry { at: 60 + 10 * i, tolerance: 0.1, limit: 0.5 })
   metrics = List.filled_by(200, at => {
     json.object()
       .put("name", "metric {at}".pad_end(200, '.'))
@@ -19,8 +21,9 @@ fn widest_plan() -> Text {
       .put("bad_direction", "increase")
       .put("tolerance", 0)
       .put("critical", true)
-      .put("baseline", List.filled(10, 0))
-      .put("canary", List.filled(10, 1))
+      .put("percentiles", entries)
+      .put("baseline", List.filled(20, 0.1))
+      .put("canary", List.filled(20, 1.1))
       .finish()
   })
 
