@@ -1,5 +1,8 @@
 # Notes
 
+## Open question
+**Should percentiles leave out glitches too?** The ticket for `valid_range` doesn't name them, so they still go by every sample uploaded. A glitch can thus trip a limit, be counted in `worse_count`, or water down a tail, as it does with no range. Leaving out the canary's glitches would break rule 13, since a sample that got worse until it left the range would bring a percentile back within its limit. Leaving out only the baseline's would fail a healthy canary whose monitor glitches just as often.
+
 ## Rules that must always hold
 1. A critical metric that fails makes the verdict fail, whatever the score.
 2. The score lies between 0 and 100, and is the passing metrics' share of the weight.
@@ -14,36 +17,45 @@
 11. Where p-values are exact, rounding never lets a metric pass. A metric fails exactly when its shown adjusted p-value is at most `alpha` or it's past a limit.
 12. A metric that's past a limit never passes.
 13. Making a canary sample worse never raises a percentile entry's p-value, or brings it back within its limit.
-14. A plan with no percentiles is judged by its rank-sum tests alone, with the same figures and verdict as before there were percentiles.
+14. A plan with no percentiles is judged by its rank-sum tests alone. If it has no range either, it gets the same figures and verdict as before there were percentiles.
+15. Adding a glitch to either side never changes a metric's `whole_p_value` or its medians.
+16. Each side's `count` and `glitches` add up to the number of samples uploaded.
+17. A plan with no range gets the same figures and verdict as before there were ranges.
 
 ## Other rules
+**Glitches**
+- A metric's `valid_range` has a `min`, a `max` or both, and `min` can't be over `max`. A null range or end counts as left out.
+- A sample that's under `min` or over `max`, before any tolerance, is a glitch. One that's exactly at an end is valid.
+- The rank-sum test, the baseline's best sample, and each side's `count` and `median` go by the valid samples. Percentiles and the limits on an upload go by all of them.
+
 **The rank-sum test**
-- It's one-sided, and tests the canary, as the tolerance has moved it, against the baseline as it was uploaded. For `either`, each direction is tested in its own way, and the smaller p-value is doubled.
-- The baseline's best sample is its lowest for `increase`, and its highest for `decrease`. A canary sample that's already better isn't moved. Counts and medians come from the samples as uploaded.
+- It's one-sided, and tests the canary, as the tolerance has moved it, against the baseline's valid samples as they were uploaded. For `either`, each direction is tested in its own way, and the smaller p-value is doubled.
+- The baseline's best sample is its lowest valid one for `increase`, and its highest for `decrease`. A canary sample that's already better isn't moved. No tolerance applies to a median.
 - The p-value is exact, as the share of all splits of the pooled samples that are at least as bad, if the two sides don't overlap or the splits can be counted in about a millisecond. They can with up to ten samples on each side, usually with up to 20, and often with many more that are mostly tied.
 - Otherwise it's estimated by the saddlepoint method, which allows for ties. It can differ a lot from a statistics package's normal approximation, which is far from the true chance when one side is small or most samples tie.
 
 **Percentiles**
 - A metric has up to five entries, each at a different `at`, from 50 to 100 with up to two decimal places. Each has a `tolerance`, a `limit` or both, and a null counts as left out. A metric that's bad on `either` has none.
-- A side's percentile is the sample, as uploaded, in place `at` × count / 100, rounded up, from best to worst.
+- A side's percentile is the sample, as uploaded, in place `at` × the number uploaded / 100, rounded up, from best to worst.
 - An entry's tolerance is separate from the metric's, and adds a test. `worse_count` is the number of canary samples that are worse than the baseline's percentile by more than it. The p-value is the chance that at least that many would come after the baseline's sample in that place, if all the samples were different and in a random order. It's exact at every size.
+- If the baseline's percentile is a glitch that's better than its best valid sample, `worse_count` is counted from that best instead, to keep rule 10. The glitch is still shown as the percentile.
 - A canary's percentile that's worse than the limit fails the metric, whatever the baseline's is. Exactly at the limit is within it. No tolerance applies, and a limit changes no p-value or order.
 
 **Scoring**
 - A metric's p-value is the smallest of its tests' rounded p-values, times the number of its tests, and at most 1. Its weight counts once.
-- Samples, limits and tolerances lie within ±1e18. They're compared as decimals, exactly as written up to 15 significant digits, and digits past the 18th decimal place are dropped.
+- Samples, glitches included, and limits, tolerances and a range's ends lie within ±1e18. They're compared as decimals, exactly as written up to 15 significant digits, and digits past the 18th decimal place are dropped.
 - P-values are rounded down to 12 places before they're adjusted, unless they're within a float's error of the next place. So 1/60 among three metrics is adjusted to 0.049999999998, and a metric that's over `alpha` by less than 0.0000000002 for each of its tests may fail too. `alpha` is from 0.000001 to 0.5.
 - "The order the metrics were tested" is Holm's: smallest p-value first, with ties in the plan's order. A finished analysis lists its metrics that way. A pending one lists those compared so far in the plan's order, with no adjusted p-value yet.
 - A weight is from 0 to 1,000,000, with up to four decimal places, and some metric has to have one above 0. A critical metric with no weight still vetoes.
 - A plan's metrics have different names. Unless it says otherwise, a score of 95 passes, 75 is marginal, and `alpha` is 0.05.
-- A metric with too few samples ever to fail refuses the upload (400), since it would pass however bad the canary was. Each of its tests has to be able to fail it alone: the test's smallest possible p-value, times the metric's number of tests and the number of metrics, is at most `alpha`. A limit doesn't help. At the default `alpha`, ten samples on each side are always enough for a metric whose entries have no tolerance.
+- A metric with too few samples ever to fail refuses the upload (400), since it would pass however bad the canary was. Each of its tests has to be able to fail it alone: the test's smallest possible p-value, times the metric's number of tests and the number of metrics, is at most `alpha`. A limit doesn't help. The rank-sum test counts only valid samples, so each side needs one. At the default `alpha`, ten valid samples on each side are always enough for a metric whose entries have no tolerance.
 
 **Analyses**
 - Retrying an upload with the same `Idempotency-Key` gets the first reply, even if that analysis has since been deleted. A key is remembered for a day.
-- A metric's samples are deleted once it's compared. Its counts, medians and percentiles are kept.
+- A metric's samples are deleted once it's compared. Its counts of valid samples and glitches, its medians and its percentiles are kept.
 - A pending analysis shows the percentiles of the metrics compared so far, with `past_limit`, but nothing has failed until it finishes.
 - Scoring that's interrupted stays `pending`, and is tried again until it finishes.
-- An upgrade changes no figure that's been worked out. A pending analysis keeps the p-values of the metrics that were already compared, and the rest go by the new rules. A metric from before there were percentiles shows none, and its `p_value` as its `whole_p_value`.
+- An upgrade changes no figure that's been worked out. A pending analysis keeps the p-values of the metrics that were already compared, and the rest go by the new rules. A metric from before there were percentiles shows none, and its `p_value` as its `whole_p_value`. One from before there were ranges shows a null `valid_range` and 0 `glitches`.
 - Metrics that are compared in quick succession may share one live event. The stream stays open after the verdict, until the watcher closes it or loses access.
 
 **Teams**
