@@ -1,0 +1,23 @@
+// Tells a metric's valid samples from its monitor's glitches, such as a -1 for "no reading".
+import ./rank_sum { fixed_point, Sample, Samples }
+
+// The values that can be real. It includes its ends.
+pub data ValidRange { min: Sample? = none, max: Sample? = none }
+  where min is not none or max is not none, "needs a min or a max",
+    if min is some(low) and max is some(high) { low <= high }, "min can't be over max"
+
+pub fn is_valid(sample: Sample, valid_range: ValidRange?) -> Bool {
+  range = valid_range else return true
+  units = fixed_point(sample)
+  is_under = range.min is some(low) and units < fixed_point(low)
+  is_over = range.max is some(high) and units > fixed_point(high)
+  not is_under and not is_over
+}
+
+// Returns each side's valid samples, or none if a side has none.
+pub fn leave_out(samples: Samples, range: ValidRange?) -> Samples? {
+  baseline = samples.baseline.filter(sample => is_valid(sample, range))
+  canary = samples.canary.filter(sample => is_valid(sample, range))
+  if baseline.is_empty() or canary.is_empty() { return none }
+  Samples { baseline, canary }
+}
