@@ -11,7 +11,7 @@ import server/scenarios {
 }
 import ./percentiles { Entry, Percent, Reading }
 import ./rank_sum { Direction, Sample, Samples, Tolerance }
-import ./scoring { Alpha, Comparison, Metric, MetricName, Score, Thresholds, Weight }
+import ./scoring { Alpha, Comparison, Metric, MetricName, Score, Summary, Thresholds, Weight }
 
 fn with_server(scenario: fn()) { scenarios.run(main, scenario) }
 
@@ -219,7 +219,7 @@ test "a finished analysis shows which metrics decided it, in Holm's order" with 
     expect result.text_at("verdict") == "fail" and result.json_at("score") == "97.00"
     expect result.json_at("vetoed_by") == `["errors"]`
     expect result.json_at("failed_metrics") == `["memory","errors"]`
-    expect result.json_at("metrics.1.canary") == `{"count":20,"median":19.5}`
+    expect result.json_at("metrics.1.canary") == `{"count":20,"median":19.5,"glitches":0}`
 
     // The p-values were worked out separately, by counting the splits in whole numbers.
     for at, (name, p_value, adjusted, passed) in [
@@ -306,7 +306,7 @@ test "a tolerance stops at the baseline's best sample, and leaves the median alo
     samples = Samples { baseline: [10.0, 11.0, 12.0, 13.0], canary: [9.0, 11.0, 14.0, 16.0, 17.0] }
     result = finished(ann, submit(ann, new_team(ann), plan([critical(:increase, 2.0, samples)])))
     expect result.json_at("metrics.0.p_value") == "0.428571428571"
-    expect result.json_at("metrics.0.canary") == `{"count":5,"median":14}`
+    expect result.json_at("metrics.0.canary") == `{"count":5,"median":14,"glitches":0}`
     expect result.text_at("verdict") == "pass"
   })
 }
@@ -634,6 +634,10 @@ fn reading_json(reading: Reading) -> Text {
     .finish()
 }
 
+fn summary_json(side: Summary) -> json.Writer {
+  json.object().put("count", side.count).put("median", side.median).put("glitches", side.glitches)
+}
+
 // The proofs cover each step from a parsed plan to a reply's record. This covers what's between and
 // around them: the JSON, the handlers, the store and the workers.
 test "any plan gets the reply that scoring it directly would give, even across a crash" (seed: u32)
@@ -691,11 +695,9 @@ test "any plan gets the reply that scoring it directly would give, even across a
           .put("bad_direction", metric.bad_direction.name)
           .put("tolerance", metric.tolerance)
           .put("critical", metric.critical)
-          .object(
-            "baseline",
-            json.object().put("count", baseline.count).put("median", baseline.median),
-          )
-          .object("canary", json.object().put("count", canary.count).put("median", canary.median))
+          .raw("valid_range", "null")
+          .object("baseline", summary_json(baseline))
+          .object("canary", summary_json(canary))
           .put("whole_p_value", whole_p_value)
           .raw("percentiles", "[{readings.map(reading_json).join(",")}]")
           .put("p_value", p_value)

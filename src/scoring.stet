@@ -1,5 +1,6 @@
 // From each metric's samples to a comparison, and from all of the comparisons to a verdict.
 import server/store
+import ./glitches { ValidRange }
 import ./holm
 import ./percentiles { Entry, Reading }
 import ./rank_sum { Direction, Fraction, Probability, Sample, Samples, Tolerance }
@@ -17,6 +18,7 @@ pub data Metric {
   bad_direction: Direction,
   tolerance: Tolerance,
   critical: Bool,
+  valid_range: ValidRange? = none,
 }
 
 // A metric fails if its adjusted p-value is at most `alpha`. The other two are the lowest scores
@@ -24,7 +26,8 @@ pub data Metric {
 pub data Thresholds { alpha: Alpha = 0.05, pass_score: Score = 95, marginal_score: Score = 75 }
   where marginal_score <= pass_score, "marginal_score can't be over pass_score"
 
-pub data Summary { count: Int, median: F64 }
+// The count and the median are those of a side's valid samples.
+pub data Summary { count: Int, median: F64, glitches: Int = 0 }
 
 // `p_value` comes from all of the metric's tests, and `whole_p_value` is the rank-sum test's own.
 // That's none if it was saved before there were percentiles, when the two were the same.
@@ -45,24 +48,25 @@ pub fn Comparison.is_past_limit(self) -> Bool {
 
 pub fn compare(metric: Metric, samples: Samples, entries: [Entry] = []) -> Comparison {
   claim identical(result.metric, metric)
-  claim result.whole_p_value == rank_sum.p_value(samples, metric.bad_direction, metric.tolerance)
+  claim glitches.leave_out(samples, metric.valid_range) is some(valid)
+    and result.whole_p_value == rank_sum.p_value(valid, metric.bad_direction, metric.tolerance)
+    and identical(result.baseline, summarize(valid.baseline, samples.baseline.size))
+    and identical(result.canary, summarize(valid.canary, samples.canary.size))
   claim identical(result.readings, percentiles.measure(entries, samples, metric.bad_direction))
   claim result.whole_p_value is some(whole)
     and is_combination(result.p_value, [whole] + result.readings.filter_map(it => it.p_value))
-  claim identical(result.baseline, summarize(samples.baseline))
-  claim identical(result.canary, summarize(samples.canary))
 
   // Without a percentile that has a tolerance, the rank-sum test alone gives the p-value.
-  claim if entries.all(entry => entry.tolerance is none) {
-    result.p_value == rank_sum.p_value(samples, metric.bad_direction, metric.tolerance)
-  }
+  claim if entries.all(entry => entry.tolerance is none) { result.whole_p_value == result.p_value }
 
-  whole_p_value = rank_sum.p_value(samples, metric.bad_direction, metric.tolerance)
+  valid = glitches.leave_out(samples, metric.valid_range)
+    else panic("an upload has a valid sample on each side")
+  whole_p_value = rank_sum.p_value(valid, metric.bad_direction, metric.tolerance)
   readings = percentiles.measure(entries, samples, metric.bad_direction)
   Comparison {
     metric,
-    baseline: summarize(samples.baseline),
-    canary: summarize(samples.canary),
+    baseline: summarize(valid.baseline, samples.baseline.size),
+    canary: summarize(valid.canary, samples.canary.size),
     p_value: combine([whole_p_value] + readings.filter_map(reading => reading.p_value)),
     whole_p_value,
     readings,
@@ -83,13 +87,14 @@ fn combine(tests: [Probability]) -> Probability {
   min(1, smallest * tests.size)
 }
 
-fn summarize(samples: [Sample]) -> Summary {
-  require not samples.is_empty()
-  claim result.count == samples.size
+fn summarize(valid: [Sample], uploaded: Size) -> Summary {
+  require not valid.is_empty()
+  claim result.count == valid.size and result.count + result.glitches == uploaded
 
-  ascending = samples.sorted_by(sample => sample)
-  count = samples.size
-  Summary { count, median: (ascending[(count - 1) / 2] + ascending[count / 2]) / 2.0 }
+  ascending = valid.sorted_by(sample => sample)
+  count = valid.size
+  median = (ascending[(count - 1) / 2] + ascending[count / 2]) / 2.0
+  Summary { count, median, glitches: uploaded - count }
 }
 
 pub type Verdict = pass | marginal | fail

@@ -49,9 +49,9 @@ test "the step-down stops at the first metric that passes, and ties keep the pla
   expect report.verdict is :marginal
 }
 
-test "a summary has the count and the median" {
-  expect summarize([9.0, 1.0, 4.0]) == Summary { count: 3, median: 4.0 }
-  expect summarize([9.0, 1.0, 4.0, 2.0]) == Summary { count: 4, median: 3.0 }
+test "a summary has the count, the median and the number of glitches" {
+  expect summarize([9.0, 1.0, 4.0], 3) == Summary { count: 3, median: 4.0, glitches: 0 }
+  expect summarize([9.0, 1.0, 4.0, 2.0], 6) == Summary { count: 4, median: 3.0, glitches: 2 }
 }
 
 test "each side has its own summary" {
@@ -185,4 +185,26 @@ test "percentiles with tolerances raise no more false alarms, even where samples
   }
 
   expect alarms <= 29  // That's the 20 that are due, and two standard deviations.
+}
+
+test "a glitch changes nothing but its side's number of glitches" (seed: u32, bad: Direction) {
+  var rng = random.new(seed)
+  plain = Metric { ..metric("m", 1), bad_direction: bad, tolerance: F64(rng.below(4)) / 2.0 }
+  ranged = Metric { ..plain, valid_range: ValidRange { min: 0.0, max: 3.0 } }
+  baseline = draw(edit rng, :few_values, 1 + rng.below(12))
+  var samples = Samples { baseline, canary: draw(edit rng, :few_values, 1 + rng.below(12)) }
+  var expected = Comparison { ..compare(plain, samples), metric: ranged }
+  for _ in 0..10 {
+    expect compare(ranged, samples) == expected
+
+    // A tolerance would move some of these into the range.
+    glitch = Sample([-1e18, -1.0, -0.25, 3.25, 4.0, 1e18][rng.below(6)])
+    if rng.below(2) == 0 {
+      samples.baseline.insert(rng.below(samples.baseline.size + 1), glitch)
+      expected.baseline.glitches += 1
+    } else {
+      samples.canary.insert(rng.below(samples.canary.size + 1), glitch)
+      expected.canary.glitches += 1
+    }
+  }
 }

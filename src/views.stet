@@ -71,6 +71,9 @@ fn measured(reading: Reading) -> PercentileView {
   PercentileView { at, tolerance, limit, baseline, canary, worse_count, p_value, past_limit }
 }
 
+pub data RangeView { min: F64?, max: F64? }
+pub RangeView is Json { writes_null = true }
+
 // The last two are none until the analysis has finished, since they depend on every metric.
 pub data MetricView {
   name: Text,
@@ -78,6 +81,7 @@ pub data MetricView {
   bad_direction: Direction,
   tolerance: F64,
   critical: Bool,
+  valid_range: RangeView?,
   baseline: Summary,
   canary: Summary,
   whole_p_value: Probability,
@@ -95,6 +99,9 @@ spec fn shows(view: MetricView, comparison: Comparison) -> Bool {
     and view.bad_direction == comparison.metric.bad_direction
     and identical(view.tolerance, comparison.metric.tolerance)
     and view.critical == comparison.metric.critical
+    and (view.valid_range is none) == (comparison.metric.valid_range is none)
+    and identical(view.valid_range?.min, comparison.metric.valid_range?.min)
+    and identical(view.valid_range?.max, comparison.metric.valid_range?.max)
     and identical(view.baseline, comparison.baseline)
     and identical(view.canary, comparison.canary)
     and view.whole_p_value == (comparison.whole_p_value else comparison.p_value)
@@ -105,13 +112,14 @@ spec fn shows(view: MetricView, comparison: Comparison) -> Bool {
 
 fn compared(comparison: Comparison) -> MetricView {
   Comparison { metric, baseline, canary, p_value, whole_p_value, readings } = comparison
-  Metric { name, weight, bad_direction, tolerance, critical } = metric
+  Metric { name, weight, bad_direction, tolerance, critical, valid_range } = metric
   MetricView {
     name,
     weight,
     bad_direction,
     tolerance,
     critical,
+    valid_range: valid_range.map(range => RangeView { min: range.min, max: range.max }),
     baseline,
     canary,
     whole_p_value: whole_p_value else p_value,

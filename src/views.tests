@@ -41,4 +41,23 @@ test "an analysis from before percentiles keeps its figures, and a pending one f
   expect shown.vetoed_by == ["error_rate"]
   expect shown.metrics.map(it => it.p_value) == [0.001082251082, 0.944805194805]
   expect shown.metrics.all(it => it.whole_p_value == it.p_value and it.percentiles.is_empty())
+  expect shown.metrics.all(it => it.valid_range is none and it.baseline.glitches == 0)
+}
+
+// The last build without ranges saved this, for an error rate whose baseline has one -1.
+const glitched_row = """
+  hlAtlk0mluuySL56/oO6QiRL1osZECehAxEzssKl5hwotVxm4YaoDO1LOV26da6KO58cKLVcZuEcKLVcZuGCWqxF5OIAAAAA
+  AAAAABg8glqsReTiAAAAAAAAAAAYPIXfMNxSOl4QtRnORmVycm9ycwHi/Knx0k1iUD/AGjcZECdgAcBiCB6A1mVGfmQGAYMg
+  MJBLw1IcAHQ7pAsZHCUZTB1CdjGhBqgM7Us5Xbp1roo7nxwotVxm4RwotVxm4YJarEXk4gAAAAAAAAAAGDyCWqxF5OIAAAAA
+  AAAAABg8hd8w3FI6XhC1Gc5GZXJyb3JzAeL8qfHSTWJQP8AaNxkQJ2A=
+  """
+
+test "an analysis from before ranges keeps its figures, and shows no range and no glitches" {
+  shown = details("id", saved<Analysis>(glitched_row))
+  expect shown.overview.value.score == 100 and shown.overview.value.verdict == Verdict.pass
+  expect shown.metrics[0].p_value == 0.96808499332
+  expect json.encode(shown).contains(
+    `"valid_range":null,"baseline":{"count":60,"median":0,"glitches":0},`
+      + `"canary":{"count":60,"median":0,"glitches":0}`
+  )
 }
