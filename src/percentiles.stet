@@ -1,5 +1,9 @@
 // Judges one metric by its percentiles: against the baseline's, and against fixed limits.
+//
+// Percentiles go by every sample, glitches included. If those were left out, a canary sample could
+// get so bad that it left the valid range, and bring its metric back within a limit.
 import ./exceedance { Race }
+import ./glitches { is_valid, ValidRange }
 import ./rank_sum { fixed_point, Direction, Probability, Sample, Samples, Tolerance }
 
 pub type Percent = Decimal(2) where 50 <= it <= 100
@@ -20,13 +24,18 @@ pub data Reading {
 }
 
 // Returns a reading for each entry, in the same order.
-pub fn measure(entries: [Entry], samples: Samples, bad: Direction) -> List<Reading> {
+pub fn measure(
+  entries: [Entry],
+  samples: Samples,
+  bad: Direction,
+  range: ValidRange? = none,
+) -> List<Reading> {
   require entries.is_empty() or bad is not :either
   claim result.size == entries.size
   claim every at, entry in entries {
     identical(
       result[at],
-      read(entry, best_first(samples.baseline, bad), best_first(samples.canary, bad), bad),
+      read(entry, best_first(samples.baseline, bad), best_first(samples.canary, bad), bad, range),
     )
   }
 
@@ -34,7 +43,7 @@ pub fn measure(entries: [Entry], samples: Samples, bad: Direction) -> List<Readi
 
   if entries.is_empty() { return [] }
   (baseline, canary) = (best_first(samples.baseline, bad), best_first(samples.canary, bad))
-  entries.map(entry => read(entry, baseline, canary, bad))
+  entries.map(entry => read(entry, baseline, canary, bad, range))
 }
 
 // Returns the p-value that an entry's test would give if it counted every one of the canary's.
@@ -85,7 +94,24 @@ fn percentile(side: [Graded], at: Percent) -> Graded {
   side[place_of(at, side.size) - 1]
 }
 
-fn read(entry: Entry, baseline: [Graded], canary: [Graded], bad: Direction) -> Reading {
+// Returns the badness that an entry's tolerance is added to. It's that of the baseline's
+// percentile, unless that's a glitch that's better than every valid sample. A canary that's as good
+// as the baseline's best would then count as worse.
+fn mark_of(baseline: [Graded], at: Percent, range: ValidRange?) -> i128 {
+  proved require is_best_first(baseline) and not baseline.is_empty()
+
+  best = baseline.first_where(it => is_valid(it.sample, range))
+    else panic("a baseline has a valid sample")
+  max(percentile(baseline, at).badness, best.badness)
+}
+
+fn read(
+  entry: Entry,
+  baseline: [Graded],
+  canary: [Graded],
+  bad: Direction,
+  range: ValidRange?,
+) -> Reading {
   proved require is_best_first(baseline) and is_best_first(canary)
   require not baseline.is_empty() and not canary.is_empty()
   claim identical(result.entry, entry)
@@ -93,8 +119,7 @@ fn read(entry: Entry, baseline: [Graded], canary: [Graded], bad: Direction) -> R
   claim identical(result.canary, percentile(canary, entry.at).sample)
   claim if entry.tolerance is some(tolerance) {
     result.worse_count is some(count)
-      and count
-        == count_over(canary, percentile(baseline, entry.at).badness, fixed_point(tolerance))
+      and count == count_over(canary, mark_of(baseline, entry.at, range), fixed_point(tolerance))
       and result.p_value == exceedance.p_value(race(entry.at, baseline.size, canary.size), count)
   } else {
     result.worse_count is none and result.p_value is none
@@ -106,10 +131,10 @@ fn read(entry: Entry, baseline: [Graded], canary: [Graded], bad: Direction) -> R
     result.past_limit is none
   }
 
-  (mark, own) = (percentile(baseline, entry.at), percentile(canary, entry.at))
+  (usual, own) = (percentile(baseline, entry.at), percentile(canary, entry.at))
   var reading = Reading {
     entry,
-    baseline: mark.sample,
+    baseline: usual.sample,
     canary: own.sample,
     worse_count: none,
     p_value: none,
@@ -117,7 +142,7 @@ fn read(entry: Entry, baseline: [Graded], canary: [Graded], bad: Direction) -> R
   }
 
   if entry.tolerance is some(tolerance) {
-    allowed = mark.badness + fixed_point(tolerance)
+    allowed = mark_of(baseline, entry.at, range) + fixed_point(tolerance)
     count = canary.count(it => it.badness > allowed)
     reading.worse_count = count
     reading.p_value = exceedance.p_value(race(entry.at, baseline.size, canary.size), count)
@@ -149,6 +174,7 @@ pub fn worse_canary_never_helps(
   was: Samples,
   now: Samples,
   bad: Direction,
+  range: ValidRange?,
 ) -> ProofOnly<Bool> {
   require bad is not :either and now.canary.size == was.canary.size
   proved require identical(now.baseline, was.baseline)
@@ -158,26 +184,23 @@ pub fn worse_canary_never_helps(
 
   claim result
 
-  (before, after) = (measure([entry], was, bad)[0], measure([entry], now, bad)[0])
+  (before, after) = (measure([entry], was, bad, range)[0], measure([entry], now, bad, range)[0])
   (graded_was, graded_now) = (grade(was.canary, bad), grade(now.canary, bad))
   (sorted_was, sorted_now) = (best_first(was.canary, bad), best_first(now.canary, bad))
   baseline = best_first(was.baseline, bad)
-  mark = percentile(baseline, entry.at)
   prove every at, it in graded_was { it.badness <= graded_now[at].badness }
   (read_was, read_now) =
-    (read(entry, baseline, sorted_was, bad), read(entry, baseline, sorted_now, bad))
+    (read(entry, baseline, sorted_was, bad, range), read(entry, baseline, sorted_now, bad, range))
   prove identical(before, read_was) and identical(after, read_now)
   if entry.tolerance is some(tolerance) {
-    margin = fixed_point(tolerance)
-    proof fewer_are_within(graded_was, graded_now, mark.badness + margin)
-    prove count_over(graded_was, mark.badness, margin)
-      <= count_over(graded_now, mark.badness, margin)
-    prove count_over(sorted_was, mark.badness, margin)
-      <= count_over(sorted_now, mark.badness, margin)
+    (mark, margin) = (mark_of(baseline, entry.at, range), fixed_point(tolerance))
+    proof fewer_are_within(graded_was, graded_now, mark + margin)
+    prove count_over(graded_was, mark, margin) <= count_over(graded_now, mark, margin)
+    prove count_over(sorted_was, mark, margin) <= count_over(sorted_now, mark, margin)
     if read_was.worse_count is some(lower) and read_now.worse_count is some(higher) {
       prove sorted_now.size == was.canary.size and sorted_was.size == was.canary.size
-      prove lower == count_over(sorted_was, mark.badness, margin)
-      prove higher == count_over(sorted_now, mark.badness, margin)
+      prove lower == count_over(sorted_was, mark, margin)
+      prove higher == count_over(sorted_now, mark, margin)
       prove lower <= higher <= was.canary.size
       sizes = race(entry.at, baseline.size, was.canary.size)
       proof exceedance.higher_count_is_no_likelier(sizes, lower, higher)

@@ -52,7 +52,10 @@ pub fn compare(metric: Metric, samples: Samples, entries: [Entry] = []) -> Compa
     and result.whole_p_value == rank_sum.p_value(valid, metric.bad_direction, metric.tolerance)
     and identical(result.baseline, summarize(valid.baseline, samples.baseline.size))
     and identical(result.canary, summarize(valid.canary, samples.canary.size))
-  claim identical(result.readings, percentiles.measure(entries, samples, metric.bad_direction))
+  claim identical(
+    result.readings,
+    percentiles.measure(entries, samples, metric.bad_direction, metric.valid_range),
+  )
   claim result.whole_p_value is some(whole)
     and is_combination(result.p_value, [whole] + result.readings.filter_map(it => it.p_value))
 
@@ -62,7 +65,7 @@ pub fn compare(metric: Metric, samples: Samples, entries: [Entry] = []) -> Compa
   valid = glitches.leave_out(samples, metric.valid_range)
     else panic("an upload has a valid sample on each side")
   whole_p_value = rank_sum.p_value(valid, metric.bad_direction, metric.tolerance)
-  readings = percentiles.measure(entries, samples, metric.bad_direction)
+  readings = percentiles.measure(entries, samples, metric.bad_direction, metric.valid_range)
   Comparison {
     metric,
     baseline: summarize(valid.baseline, samples.baseline.size),

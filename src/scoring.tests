@@ -208,3 +208,44 @@ test "a glitch changes nothing but its side's number of glitches" (seed: u32, ba
     }
   }
 }
+
+// Compares a metric whose valid samples are from -10 to 10, and returns its one entry's reading.
+fn ranged_reading(entry: Entry, bad: Direction, baseline: [Int], canary: [Int]) -> Reading {
+  valid_range = ValidRange { min: -10.0, max: 10.0 }
+  samples = Samples {
+    baseline: baseline.map(value => Sample(F64(value))),
+    canary: canary.map(value => Sample(F64(value))),
+  }
+
+  compare(Metric { ..metric("m", 1), bad_direction: bad, valid_range }, samples, [
+    entry,
+  ]).readings[0]
+}
+
+test "a canary sample that gets worse never helps an entry, even as it crosses an end of the range" (
+  seed: u32,
+  at: Percent,
+) {
+  var rng = random.new(seed)
+  (bad, sign) = each((Direction.increase, 1), (Direction.decrease, -1))
+  entry = Entry { at, tolerance: F64(rng.below(4)), limit: F64(rng.below(21) - 10) }
+  baseline = List.filled_by(rng.below(12), _ => rng.below(41) - 20) + [0]
+  var canary = List.filled_by(1 + rng.below(12), _ => rng.below(41) - 20)
+  var before = ranged_reading(entry, bad, baseline, canary + [0])
+  for _ in 0..40 {
+    canary[rng.below(canary.size)] += sign * (1 + rng.below(10))
+    after = ranged_reading(entry, bad, baseline, canary + [0])
+    expect after.p_value is some(new) and before.p_value is some(was) and new <= was
+    expect after.past_limit == true or before.past_limit == false
+    before = after
+  }
+}
+
+test "an entry forgives a sample that's near the baseline's best, though its percentile is a glitch" {
+  (bad, sign) = each((Direction.increase, 1), (Direction.decrease, -1))
+  baseline = (List.filled(7, -99) + [2, 5, 5]).map(it => it * sign)
+  canary = [2, 3, 3, 4, 7].map(it => it * sign)
+  (at, shown, worse_count) = each((Percent(70), -99, 2), (Percent(80), 2, 2), (Percent(90), 5, 1))
+  reading = ranged_reading(Entry { at, tolerance: 1.0 }, bad, baseline, canary)
+  expect reading.baseline == F64(shown * sign) and reading.worse_count == worse_count
+}
