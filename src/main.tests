@@ -606,6 +606,148 @@ test "a metric with several tests takes one place in Holm's order" with scenario
   })
 }
 
+// `line` is a metric's JSON, and `range` is that of its `valid_range`.
+fn with_range(line: Str, range: Str) -> Text {
+  line.replace(`"baseline"`, "\"valid_range\":{range},\"baseline\"")
+}
+
+// Returns the first metric's count, median and glitches, for the baseline and then the canary.
+fn sides(reply: Reply) -> Text {
+  ["baseline", "canary"]
+    .map(side => fields(reply, "metrics.0.{side}", ["count", "median", "glitches"]))
+    .join(", ")
+}
+
+test "a glitch in the baseline doesn't hide a burst of errors, once there's a range"
+    with scenarios {
+  with_server(() => {
+    ann = sign_up("ann")
+    team = new_team(ann)
+    samples = Samples { ..burst(60, 0.0, 24, 0.5), baseline: times(1, -1.0) + times(59, 0.0) }
+    line = critical(:increase, 0.001, samples)
+    without = finished(ann, submit(ann, team, plan([line])))
+    expect outcome(without) == `"pass" 100.00 [] []` and sides(without) == "60 0 0, 60 0 0"
+    expect without.json_at("metrics.0.valid_range") == "null"
+
+    result = finished(ann, submit(ann, team, plan([with_range(line, `{"min":0,"max":1}`)])))
+    expect outcome(result) == `"fail" 0.00 ["x"] ["x"]` and sides(result) == "59 0 1, 60 0 0"
+    expect result.json_at("metrics.0.p_value") == "0.000000004145"
+    expect result.json_at("metrics.0.valid_range") == `{"min":0,"max":1}`
+  })
+}
+
+test "a canary's glitches don't count in its favor, and a range may have one end" with scenarios {
+  with_server(() => {
+    ann = sign_up("ann")
+    team = new_team(ann)
+    line = as_json(plain, Samples { baseline: span(1, 10), canary: span(11, 15) + times(5, -1.0) })
+    expect finished(ann, submit(ann, team, plan([line]))).text_at("verdict") == "pass"
+
+    for range in [`{"min":0}`, `{"min":0,"max":null}`] {
+      result = finished(ann, submit(ann, team, plan([with_range(line, range)])))
+      expect result.text_at("verdict") == "fail" and sides(result) == "10 5.5 0, 5 13 5"
+      expect result.json_at("metrics.0.p_value") == "0.000333000333"
+      expect result.json_at("metrics.0.valid_range") == `{"min":0,"max":null}`
+    }
+  })
+}
+
+test "a canary's glitches don't count against it" with scenarios {
+  with_server(() => {
+    ann = sign_up("ann")
+    team = new_team(ann)
+    line = as_json(Metric { ..plain, bad_direction: :decrease }, burst(10, 1.0, 5, -1.0))
+    without = finished(ann, submit(ann, team, plan([line])))
+    expect without.text_at("verdict") == "fail"
+    expect without.json_at("metrics.0.p_value") == "0.016253869969"
+
+    result = finished(ann, submit(ann, team, plan([with_range(line, `{"min":0,"max":1}`)])))
+    expect outcome(result) == `"pass" 100.00 [] []` and sides(result) == "10 1 0, 5 1 5"
+    expect result.json_at("metrics.0.p_value") == "1.000000000000"
+  })
+}
+
+test "samples past either end of a range are left out, and those at an end stay" with scenarios {
+  with_server(() => {
+    ann = sign_up("ann")
+    samples = Samples {
+      baseline: [0.09, 0.1, 0.1, 0.2, 0.3, 0.4, 0.9],
+      canary: [0.05, 0.6, 0.7, 0.8, 0.8, 0.8],
+    }
+
+    line = as_json(Metric { ..plain, bad_direction: :either }, samples)
+    body = plan([with_range(line, `{"min":0.1,"max":0.8}`)])
+    result = finished(ann, submit(ann, new_team(ann), body))
+    expect result.text_at("verdict") == "fail" and sides(result) == "5 0.2 2, 5 0.8 1"
+    expect result.json_at("metrics.0.p_value") == "0.007936507936"
+  })
+}
+
+test "a metric with too few valid samples is refused" with scenarios {
+  with_server(() => {
+    ann = sign_up("ann")
+    team = new_team(ann)
+    line = as_json(plain, Samples { baseline: span(1, 3), canary: span(4, 6) })
+    for range in [`{"min":2}`, `{"max":5}`, `{"max":3}`, `{"min":4}`, `{"min":7}`] {
+      refused = ann.post("{team}/analyses", plan([with_range(line, range)]))
+      expect refused.status() == 400 and refused.contains("too few samples")
+      expect refused.text_at("field") == "metrics[0]"
+    }
+
+    expect stored_rows("analyses").is_empty() and stored_rows("uploads").is_empty()
+    result = finished(ann, submit(ann, team, plan([with_range(line, `{"min":1,"max":6}`)])))
+    expect result.text_at("verdict") == "fail" and sides(result) == "3 2 0, 3 5 0"
+    expect result.json_at("metrics.0.p_value") == "0.050000000000"
+  })
+}
+
+test "a bad range, or a sample that's no glitch either, is refused with its field" with scenarios {
+  with_server(() => {
+    ann = sign_up("ann")
+    (team, line) = (new_team(ann), as_json(plain, burst(10, 5.0, 0, 5.0)))
+    for (range, field) in [
+      (`{}`, ""),
+      (`{"min":null}`, ""),
+      (`{"min":6,"max":4}`, ""),
+      (`{"max":1e19}`, ".max"),
+      (`{"min":-1e19}`, ".min"),
+      (`{"min":"NaN"}`, ".min"),
+      (`{"min":"0"}`, ".min"),
+      (`{"min":0,"maximum":9}`, ".maximum"),
+      ("[0,9]", ""),
+      ("5", ""),
+    ] {
+      reply = ann.post("{team}/analyses", plan([with_range(line, range)]))
+      expect reply.status() == 400 and reply.text_at("field") == "metrics[0].valid_range{field}"
+    }
+
+    for sample in ["-1e19", "null"] {
+      body = plan([with_range(line, `{"min":0}`)]).replace(`"canary":[`, "\"canary\":[{sample},")
+      reply = ann.post("{team}/analyses", body)
+      expect reply.status() == 400 and reply.text_at("field") == "metrics[0].canary[0]"
+    }
+
+    expect stored_rows("analyses").is_empty() and stored_rows("uploads").is_empty()
+    for range in [`{"min":5,"max":5}`, "null"] {
+      result = finished(ann, submit(ann, team, plan([with_range(line, range)])))
+      expect outcome(result) == `"pass" 100.00 [] []`
+      expect result.json_at("metrics.0.valid_range") == range
+    }
+  })
+}
+
+test "a canary that's so slow that it leaves the range is still past its limit" with scenarios {
+  with_server(() => {
+    ann = sign_up("ann")
+    samples = Samples { baseline: span(101, 200), canary: span(101, 190) + times(10, 2000.0) }
+    line = with_entries(plain, samples, `{"at":99,"tolerance":5,"limit":800}`)
+    result = finished(ann, submit(ann, new_team(ann), plan([with_range(line, `{"max":1000}`)])))
+    expect sides(result) == "100 150.5 0, 90 145.5 10"
+    expect reading(result, 0) == "199 2000 10 0.004829057971 true"
+    expect result.text_at("verdict") == "fail"
+  })
+}
+
 // Returns up to five entries, with a tolerance only if `may_test`.
 fn any_entries(edit rng: random.Rng, metric: Metric, may_test: Bool) -> List<Entry> {
   if metric.bad_direction is :either { return [] }

@@ -1,6 +1,7 @@
 // What a pipeline uploads, and the checks that it has to pass before it's saved.
 import error
 import json { Json }
+import ./glitches { ValidRange }
 import ./percentiles { Entry }
 import ./rank_sum { Direction, Sample, Samples, Tolerance }
 import ./scoring { Alpha, Metric, MetricName, Thresholds, Weight }
@@ -12,7 +13,7 @@ type Side = List<Sample> where not it.is_empty(), "needs samples"
 type NewMetrics = List<NewMetric> where 1 <= it.size <= 200, "needs 1 to 200 metrics"
 type Entries = List<Entry> where it.size <= 5, "can have at most 5 entries"
 
-// Only `percentiles` has a default, so that a metric can't lose its veto by an oversight.
+// Only the last two have defaults, so that a metric can't lose its veto by an oversight.
 pub data NewMetric {
   name: MetricName,
   weight: Weight,
@@ -22,6 +23,7 @@ pub data NewMetric {
   baseline: Side,
   canary: Side,
   percentiles: Entries = [],
+  valid_range: ValidRange? = none,
 }
 
 pub data Submission {
@@ -41,6 +43,7 @@ spec fn is_upload_of(upload: Upload, new: NewMetric) -> Bool {
     and upload.metric.bad_direction == new.bad_direction
     and identical(upload.metric.tolerance, new.tolerance)
     and upload.metric.critical == new.critical
+    and identical(upload.metric.valid_range, new.valid_range)
     and identical(upload.samples.baseline, new.baseline)
     and identical(upload.samples.canary, new.canary)
     and identical(upload.entries, new.percentiles)
@@ -79,12 +82,13 @@ pub fn Submission.uploads(self) -> List<Upload> {
   }
 
   // Each of a metric's tests would fail the worst canary at this plan's own level, even at Holm's
-  // strictest step.
+  // strictest step. The rank-sum test has only the valid samples to do it with.
   claim if succeeds {
     every upload in result {
-      rank_sum.p_value_of_worst_canary(upload.samples, upload.metric.bad_direction)
-          * test_count(upload) * result.size
-        <= @thresholds.alpha
+      glitches.leave_out(upload.samples, upload.metric.valid_range) is some(valid)
+        and rank_sum.p_value_of_worst_canary(valid, upload.metric.bad_direction)
+            * test_count(upload) * result.size
+          <= @thresholds.alpha
     }
   }
 
@@ -116,7 +120,15 @@ pub fn Submission.uploads(self) -> List<Upload> {
     check_entries(new, at)
 
     // Such a test could pass however bad the canary was, even if its metric is critical.
-    metric = Metric { name, weight, bad_direction, tolerance, critical }
+    metric = Metric {
+      name,
+      weight,
+      bad_direction,
+      tolerance,
+      critical,
+      valid_range: new.valid_range,
+    }
+
     upload = Upload { metric, samples: Samples { baseline, canary }, entries: new.percentiles }
     if not has_enough_samples(upload, @metrics.size, @thresholds.alpha) {
       fail refusal(
@@ -151,7 +163,8 @@ fn check_entries(new: NewMetric, at: Int) {
 
 fn has_enough_samples(upload: Upload, metric_count: Size, alpha: Alpha) -> Bool {
   tests = 1 + upload.entries.count(entry => entry.tolerance is not none)
-  whole = rank_sum.p_value_of_worst_canary(upload.samples, upload.metric.bad_direction)
+  valid = glitches.leave_out(upload.samples, upload.metric.valid_range) else return false
+  whole = rank_sum.p_value_of_worst_canary(valid, upload.metric.bad_direction)
   whole * tests * metric_count <= alpha and upload.entries.all(entry => {
     entry.tolerance is none
       or percentiles.p_value_of_worst_canary(entry.at, upload.samples) * tests * metric_count

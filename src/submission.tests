@@ -105,3 +105,25 @@ test "a plan is accepted just if an entry's test could fail the worst canary by 
   report = scoring.judge(List.filled(count - 1, steady) + [by_entry], Thresholds {})
   expect (refused_field(submission) is none) == (report.verdict is :fail)
 }
+
+test "glitches count toward an upload's million samples" {
+  var submission = plan(1, 10)
+  submission.metrics[0].valid_range = ValidRange { min: 0.0 }
+  submission.metrics[0].canary.grow_by(999_980, Sample(-1.0))
+  expect refused_field(submission) is none
+  submission.metrics[0].baseline.push(-1.0)
+  expect refused_field(submission) == "metrics"
+}
+
+test "glitches never make up for too few valid samples, whatever the metric's tests" {
+  var submission = plan(each(1, 13), each(2..=6), each(:increase, :decrease))
+  edit first = submission.metrics[0]
+  if each(false, true) { first.percentiles = [Entry { at: 100, tolerance: 0.0 }] }
+  without = refused_field(submission)
+
+  edit padded = submission.metrics[0]
+  padded.valid_range = ValidRange { min: 0.0 }
+  padded.baseline.grow_by(100, Sample(-1.0))
+  padded.canary.grow_by(100, Sample(-1.0))
+  expect refused_field(submission) == without
+}
