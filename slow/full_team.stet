@@ -22,6 +22,7 @@ fn widest_plan() -> Text {
       .put("tolerance", 0)
       .put("critical", true)
       .put("percentiles", entries)
+      .object("valid_range", json.object().put("min", 0).put("max", 2))
       .put("baseline", List.filled(20, 0.1))
       .put("canary", List.filled(20, 1.1))
       .finish()

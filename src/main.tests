@@ -9,6 +9,7 @@ import server/scenarios {
   Reply, TestClient, anonymous, as_user, becomes_true, checkpoint, kill, move_clock, set_disk_fault,
   start, stored_rows, wait,
 }
+import ./glitches { ValidRange }
 import ./percentiles { Entry, Percent, Reading }
 import ./rank_sum { Direction, Sample, Samples, Tolerance }
 import ./scoring { Alpha, Comparison, Metric, MetricName, Score, Summary, Thresholds, Weight }
@@ -236,7 +237,7 @@ test "a finished analysis shows which metrics decided it, in Holm's order" with 
   })
 }
 
-// Returns a metric with every field drawn at random, and enough samples for any alpha.
+// Returns a metric with every field drawn at random, and enough valid samples for any alpha.
 fn any_metric(edit rng: random.Rng, name: MetricName) -> (Metric, Samples) {
   metric = Metric {
     name,
@@ -244,12 +245,22 @@ fn any_metric(edit rng: random.Rng, name: MetricName) -> (Metric, Samples) {
     bad_direction: Direction.all[rng.below(3)],
     tolerance: F64(rng.below(8)) / 2.0,
     critical: rng.below(4) == 0,
+    valid_range: match rng.below(4) {
+      0 => ValidRange { min: -10.0 }
+      1 => ValidRange { max: 19.0 }
+      2 => ValidRange { min: -10.0, max: 19.0 }
+      else => none
+    },
   }
 
   shift = rng.below(21) - 10
   baseline = List.filled_by(14 + rng.below(6), _ => Sample(F64(rng.below(10))))
   canary = List.filled_by(14 + rng.below(6), _ => Sample(F64(rng.below(10) + shift)))
-  (metric, Samples { baseline, canary })
+  (metric, Samples { baseline: baseline + outliers(edit rng), canary: outliers(edit rng) + canary })
+}
+
+fn outliers(edit rng: random.Rng) -> List<Sample> {
+  List.filled_by(rng.below(4), _ => Sample([-10.5, 19.5][rng.below(2)]))
 }
 
 fn as_json(metric: Metric, samples: Samples) -> Text {
@@ -776,6 +787,11 @@ fn reading_json(reading: Reading) -> Text {
     .finish()
 }
 
+fn range_json(valid_range: ValidRange?) -> Text {
+  range = valid_range else return "null"
+  json.object().put("min", range.min).put("max", range.max).finish()
+}
+
 fn summary_json(side: Summary) -> json.Writer {
   json.object().put("count", side.count).put("median", side.median).put("glitches", side.glitches)
 }
@@ -804,8 +820,14 @@ test "any plan gets the reply that scoring it directly would give, even across a
   })
 
   lines = planned.map(((metric, samples, entries)) => {
-    if entries.is_empty() { return as_json(metric, samples) }
-    with_entries(metric, samples, entries.map(entry => entry_json(entry).finish()).join(","))
+    listed = entries.map(entry => entry_json(entry).finish()).join(",")
+    line = if entries.is_empty() {
+      as_json(metric, samples)
+    } else {
+      with_entries(metric, samples, listed)
+    }
+
+    if metric.valid_range is none { line } else { with_range(line, range_json(metric.valid_range)) }
   })
 
   body = plan(lines).replace(`"metrics"`, "\"thresholds\":{sent},\"metrics\"")
@@ -837,7 +859,7 @@ test "any plan gets the reply that scoring it directly would give, even across a
           .put("bad_direction", metric.bad_direction.name)
           .put("tolerance", metric.tolerance)
           .put("critical", metric.critical)
-          .raw("valid_range", "null")
+          .raw("valid_range", range_json(metric.valid_range))
           .object("baseline", summary_json(baseline))
           .object("canary", summary_json(canary))
           .put("whole_p_value", whole_p_value)
@@ -1087,7 +1109,7 @@ fn set_up_customer(name: Str) -> Customer {
     `"baseline"`,
     `"percentiles":[{"at":99,"tolerance":1,"limit":30}],"baseline"`,
   )
-  body = plan([tail] + metrics[1..], name).replace(
+  body = plan([with_range(tail, `{"min":1,"max":90}`)] + metrics[1..], name).replace(
     `"metrics"`,
     `"thresholds":{"alpha":0.01,"pass_score":90,"marginal_score":60},"metrics"`,
   )

@@ -15,6 +15,7 @@ data Created is Json { id: Text }
 data Key is Json { key: Text }
 data Result is Json { verdict: Text?, vetoed_by: List<Text> }
 data Entry is Json { at: Int, tolerance: F64, limit: F64 }
+data ValidRange is Json { min: F64, max: F64 }
 
 const max_samples = 1_000_000
 
@@ -32,9 +33,10 @@ fn samples(edit rng: random.Rng, count: Int, shift: F64) -> List<F64> {
 }
 
 // Returns a plan with as many samples as are allowed. Only its first metric regresses.
-fn largest_plan(metric_count: Int, has_percentiles: Bool) -> Text {
+fn largest_plan(metric_count: Int, has_percentiles: Bool, has_range: Bool) -> Text {
   (bad_direction, entry_count) = if has_percentiles { ("increase", 5) } else { ("either", 0) }
   entries = List.filled_by(entry_count, i => Entry { at: 60 + 10 * i, tolerance: 0.05, limit: 1.0 })
+  range: ValidRange? = if has_range { ValidRange { min: 0.01, max: 1.1 } } else { none }
   var rng = random.new(1)
   per_side = max_samples / metric_count / 2
   metrics = List.filled_by(metric_count, at => {
@@ -45,6 +47,7 @@ fn largest_plan(metric_count: Int, has_percentiles: Bool) -> Text {
       .put("tolerance", 0.05)
       .put("critical", true)
       .put("percentiles", entries)
+      .put("valid_range", range)
       .put("baseline", samples(edit rng, per_side, 0.0))
       .put("canary", samples(edit rng, per_side, if at == 0 { 0.2 } else { 0.0 }))
       .finish()
@@ -73,8 +76,15 @@ fn main() {
   key = api.post_json<Key>("/teams/{team}/keys", `{"label":"pipeline"}`).key
   api.auth = web.bearer_from_secret(copy key, url)
 
-  for (metric_count, has_percentiles) in [(1, false), (200, false), (1, true), (200, true)] {
-    plan = largest_plan(metric_count, has_percentiles)
+  for (metric_count, has_percentiles, has_range) in [
+    (1, false, false),
+    (200, false, false),
+    (1, true, false),
+    (200, true, false),
+    (1, true, true),
+    (200, false, true),
+  ] {
+    plan = largest_plan(metric_count, has_percentiles, has_range)
     id = api.post_json<Created>("/teams/{team}/analyses", plan).id
 
     // Scoring has hardly begun, so this shows that the job is really on the disk.
