@@ -35,7 +35,13 @@ pub fn measure(
   claim every at, entry in entries {
     identical(
       result[at],
-      read(entry, best_first(samples.baseline, bad), best_first(samples.canary, bad), bad, range),
+      read(
+        entry,
+        best_first(samples.baseline, bad),
+        best_first(samples.canary, bad),
+        bad,
+        best_valid(best_first(samples.baseline, bad), range),
+      ),
     )
   }
 
@@ -43,7 +49,8 @@ pub fn measure(
 
   if entries.is_empty() { return [] }
   (baseline, canary) = (best_first(samples.baseline, bad), best_first(samples.canary, bad))
-  entries.map(entry => read(entry, baseline, canary, bad, range))
+  best = best_valid(baseline, range)
+  entries.map(entry => read(entry, baseline, canary, bad, best))
 }
 
 // Returns the p-value that an entry's test would give if it counted every one of the canary's.
@@ -94,24 +101,16 @@ fn percentile(side: [Graded], at: Percent) -> Graded {
   side[place_of(at, side.size) - 1]
 }
 
-// Returns the badness that an entry's tolerance is added to. It's that of the baseline's
-// percentile, unless that's a glitch that's better than every valid sample. A canary that's as good
-// as the baseline's best would then count as worse.
-fn mark_of(baseline: [Graded], at: Percent, range: ValidRange?) -> i128 {
-  proved require is_best_first(baseline) and not baseline.is_empty()
+// Returns the badness of the side's best valid sample.
+fn best_valid(side: [Graded], range: ValidRange?) -> i128 {
+  proved require is_best_first(side)
 
-  best = baseline.first_where(it => is_valid(it.sample, range))
-    else panic("a baseline has a valid sample")
-  max(percentile(baseline, at).badness, best.badness)
+  best = side.first_where(it => is_valid(it.sample, range)) else panic("a side has a valid sample")
+  best.badness
 }
 
-fn read(
-  entry: Entry,
-  baseline: [Graded],
-  canary: [Graded],
-  bad: Direction,
-  range: ValidRange?,
-) -> Reading {
+// `best` is the badness of the baseline's best valid sample.
+fn read(entry: Entry, baseline: [Graded], canary: [Graded], bad: Direction, best: i128) -> Reading {
   proved require is_best_first(baseline) and is_best_first(canary)
   require not baseline.is_empty() and not canary.is_empty()
   claim identical(result.entry, entry)
@@ -119,7 +118,11 @@ fn read(
   claim identical(result.canary, percentile(canary, entry.at).sample)
   claim if entry.tolerance is some(tolerance) {
     result.worse_count is some(count)
-      and count == count_over(canary, mark_of(baseline, entry.at, range), fixed_point(tolerance))
+      and count == count_over(
+        canary,
+        max(percentile(baseline, entry.at).badness, best),
+        fixed_point(tolerance),
+      )
       and result.p_value == exceedance.p_value(race(entry.at, baseline.size, canary.size), count)
   } else {
     result.worse_count is none and result.p_value is none
@@ -131,10 +134,10 @@ fn read(
     result.past_limit is none
   }
 
-  (usual, own) = (percentile(baseline, entry.at), percentile(canary, entry.at))
+  (mark, own) = (percentile(baseline, entry.at), percentile(canary, entry.at))
   var reading = Reading {
     entry,
-    baseline: usual.sample,
+    baseline: mark.sample,
     canary: own.sample,
     worse_count: none,
     p_value: none,
@@ -142,7 +145,9 @@ fn read(
   }
 
   if entry.tolerance is some(tolerance) {
-    allowed = mark_of(baseline, entry.at, range) + fixed_point(tolerance)
+    // The baseline's percentile may be a glitch that's better than any valid sample. Counting from
+    // that would make a canary that's as good as the baseline's best look worse.
+    allowed = max(mark.badness, best) + fixed_point(tolerance)
     count = canary.count(it => it.badness > allowed)
     reading.worse_count = count
     reading.p_value = exceedance.p_value(race(entry.at, baseline.size, canary.size), count)
@@ -188,12 +193,14 @@ pub fn worse_canary_never_helps(
   (graded_was, graded_now) = (grade(was.canary, bad), grade(now.canary, bad))
   (sorted_was, sorted_now) = (best_first(was.canary, bad), best_first(now.canary, bad))
   baseline = best_first(was.baseline, bad)
+  best = best_valid(baseline, range)
+  mark = max(percentile(baseline, entry.at).badness, best)
   prove every at, it in graded_was { it.badness <= graded_now[at].badness }
   (read_was, read_now) =
-    (read(entry, baseline, sorted_was, bad, range), read(entry, baseline, sorted_now, bad, range))
+    (read(entry, baseline, sorted_was, bad, best), read(entry, baseline, sorted_now, bad, best))
   prove identical(before, read_was) and identical(after, read_now)
   if entry.tolerance is some(tolerance) {
-    (mark, margin) = (mark_of(baseline, entry.at, range), fixed_point(tolerance))
+    margin = fixed_point(tolerance)
     proof fewer_are_within(graded_was, graded_now, mark + margin)
     prove count_over(graded_was, mark, margin) <= count_over(graded_now, mark, margin)
     prove count_over(sorted_was, mark, margin) <= count_over(sorted_now, mark, margin)
