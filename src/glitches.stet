@@ -7,6 +7,10 @@ pub data ValidRange { min: Sample? = none, max: Sample? = none }
     if min is some(low) and max is some(high) { low <= high }, "min can't be over max"
 
 pub fn is_valid(sample: Sample, valid_range: ValidRange?) -> Bool {
+  claim result
+    == ((if valid_range?.min is some(low) { fixed_point(low) <= fixed_point(sample) })
+      and (if valid_range?.max is some(high) { fixed_point(sample) <= fixed_point(high) }))
+
   range = valid_range else return true
   units = fixed_point(sample)
   is_under = range.min is some(low) and units < fixed_point(low)
@@ -16,6 +20,16 @@ pub fn is_valid(sample: Sample, valid_range: ValidRange?) -> Bool {
 
 // Returns each side's valid samples, or none if a side has none.
 pub fn leave_out(samples: Samples, range: ValidRange?) -> Samples? {
+  claim (result is not none)
+    == (samples.baseline.any(it => is_valid(it, range))
+      and samples.canary.any(it => is_valid(it, range)))
+  claim if result is some(valid) {
+    identical(valid.baseline, samples.baseline.filter(it => is_valid(it, range)))
+      and identical(valid.canary, samples.canary.filter(it => is_valid(it, range)))
+  }
+
+  claim if range is none { result is some(valid) and identical(valid, samples) }
+
   baseline = samples.baseline.filter(sample => is_valid(sample, range))
   canary = samples.canary.filter(sample => is_valid(sample, range))
   if baseline.is_empty() or canary.is_empty() { return none }

@@ -104,6 +104,12 @@ fn percentile(side: [Graded], at: Percent) -> Graded {
 // Returns the badness of the side's best valid sample.
 fn best_valid(side: [Graded], range: ValidRange?) -> i128 {
   proved require is_best_first(side)
+  claim any it in side { is_valid(it.sample, range) and it.badness == result }
+  claim every it in side {
+    if is_valid(it.sample, range) { result <= it.badness }
+  }
+
+  claim if range is none { result == side[0].badness }
 
   best = side.first_where(it => is_valid(it.sample, range)) else panic("a side has a valid sample")
   best.badness
@@ -126,6 +132,15 @@ fn read(entry: Entry, baseline: [Graded], canary: [Graded], bad: Direction, best
       and result.p_value == exceedance.p_value(race(entry.at, baseline.size, canary.size), count)
   } else {
     result.worse_count is none and result.p_value is none
+  }
+
+  // A sample that's within the tolerance of the baseline's best is never counted. That best changes
+  // nothing unless it's worse than the percentile, as it can't be without glitches.
+  claim if entry.tolerance is some(tolerance) and result.worse_count is some(count) {
+    count <= count_over(canary, best, fixed_point(tolerance))
+      and if best == baseline[0].badness {
+        count == count_over(canary, percentile(baseline, entry.at).badness, fixed_point(tolerance))
+      }
   }
 
   claim if entry.limit is some(limit) {

@@ -62,6 +62,17 @@ pub fn compare(metric: Metric, samples: Samples, entries: [Entry] = []) -> Compa
   // Without a percentile that has a tolerance, the rank-sum test alone gives the p-value.
   claim if entries.all(entry => entry.tolerance is none) { result.whole_p_value == result.p_value }
 
+  // No sample goes uncounted.
+  claim result.baseline.count + result.baseline.glitches == samples.baseline.size
+  claim result.canary.count + result.canary.glitches == samples.canary.size
+
+  // Without a range, every sample is used.
+  claim if metric.valid_range is none {
+    result.whole_p_value == rank_sum.p_value(samples, metric.bad_direction, metric.tolerance)
+      and identical(result.baseline, summarize(samples.baseline, samples.baseline.size))
+      and identical(result.canary, summarize(samples.canary, samples.canary.size))
+  }
+
   valid = glitches.leave_out(samples, metric.valid_range)
     else panic("an upload has a valid sample on each side")
   whole_p_value = rank_sum.p_value(valid, metric.bad_direction, metric.tolerance)
@@ -74,6 +85,68 @@ pub fn compare(metric: Metric, samples: Samples, entries: [Entry] = []) -> Compa
     whole_p_value,
     readings,
   }
+}
+
+// Adding a glitch anywhere in either side never changes the rank-sum test's p-value or the medians.
+// Nothing calls this, and it's here to be proved.
+pub fn glitch_changes_nothing(
+  metric: Metric,
+  samples: Samples,
+  entries: [Entry],
+  glitch: Sample,
+  is_in_canary: Bool,
+  place: Size,
+) -> ProofOnly<Bool> {
+  require not glitches.is_valid(glitch, metric.valid_range)
+  require place <= if is_in_canary { samples.canary.size } else { samples.baseline.size }
+  claim result
+
+  var baseline = samples.baseline, canary = samples.canary
+  if is_in_canary { canary.insert(place, glitch) } else { baseline.insert(place, glitch) }
+  (glitched, range) = (Samples { baseline, canary }, metric.valid_range)
+  if is_in_canary {
+    proof glitch_is_left_out(samples.canary, glitched.canary, glitch, place, range)
+  } else {
+    proof glitch_is_left_out(samples.baseline, glitched.baseline, glitch, place, range)
+  }
+
+  prove identical(
+    glitched.baseline.filter(it => glitches.is_valid(it, range)),
+    samples.baseline.filter(it => glitches.is_valid(it, range)),
+  )
+  prove identical(
+    glitched.canary.filter(it => glitches.is_valid(it, range)),
+    samples.canary.filter(it => glitches.is_valid(it, range)),
+  )
+  (before, after) = (compare(metric, samples, entries), compare(metric, glitched, entries))
+  prove identical(glitches.leave_out(glitched, range), glitches.leave_out(samples, range))
+  prove after.whole_p_value == before.whole_p_value
+  prove identical(after.baseline.median, before.baseline.median)
+  proof_only(
+    after.whole_p_value == before.whole_p_value
+      and identical(after.baseline.median, before.baseline.median)
+      and identical(after.canary.median, before.canary.median),
+  )
+}
+
+proof fn glitch_is_left_out(
+  was: [Sample],
+  now: [Sample],
+  glitch: Sample,
+  place: Size,
+  range: ValidRange?,
+) {
+  require place <= was.size and identical(now, was[..place] + [glitch] + was[place..])
+  require not glitches.is_valid(glitch, range)
+  claim identical(
+    now.filter(it => glitches.is_valid(it, range)),
+    was.filter(it => glitches.is_valid(it, range)),
+  )
+
+  filter_join(was[..place] + [glitch], was[place..], it => glitches.is_valid(it, range))
+  filter_join(was[..place], [glitch], it => glitches.is_valid(it, range))
+  filter_join(was[..place], was[place..], it => glitches.is_valid(it, range))
+  prove identical(was[..place] + was[place..], was)
 }
 
 // It's the smallest of the tests' p-values, times their number, and at most 1.
