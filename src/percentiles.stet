@@ -218,11 +218,8 @@ pub fn worse_canary_never_helps(
     margin = fixed_point(tolerance)
     proof fewer_are_within(graded_was, graded_now, mark + margin)
     prove count_over(graded_was, mark, margin) <= count_over(graded_now, mark, margin)
-    prove count_over(sorted_was, mark, margin) <= count_over(sorted_now, mark, margin)
     if read_was.worse_count is some(lower) and read_now.worse_count is some(higher) {
       prove sorted_now.size == was.canary.size and sorted_was.size == was.canary.size
-      prove lower == count_over(sorted_was, mark, margin)
-      prove higher == count_over(sorted_now, mark, margin)
       prove lower <= higher <= was.canary.size
       sizes = race(entry.at, baseline.size, was.canary.size)
       proof exceedance.higher_count_is_no_likelier(sizes, lower, higher)

@@ -110,17 +110,8 @@ pub fn glitch_changes_nothing(
     proof glitch_is_left_out(samples.baseline, glitched.baseline, glitch, place, range)
   }
 
-  prove identical(
-    glitched.baseline.filter(it => glitches.is_valid(it, range)),
-    samples.baseline.filter(it => glitches.is_valid(it, range)),
-  )
-  prove identical(
-    glitched.canary.filter(it => glitches.is_valid(it, range)),
-    samples.canary.filter(it => glitches.is_valid(it, range)),
-  )
   (before, after) = (compare(metric, samples, entries), compare(metric, glitched, entries))
   prove identical(glitches.leave_out(glitched, range), glitches.leave_out(samples, range))
-  prove after.whole_p_value == before.whole_p_value
   prove identical(after.baseline.median, before.baseline.median)
   proof_only(
     after.whole_p_value == before.whole_p_value
