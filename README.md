@@ -54,9 +54,9 @@ That scores 97, and fails with `"vetoed_by": ["error_rate"]`.
 
 A team's key works only on the routes marked \*. Lists of teams and analyses take `limit`, and `from`, which is the last page's `next`.
 
-Every field of a metric is required, apart from `percentiles`. `bad_direction` is `increase`, `decrease` or `either`, and `tolerance` is in the metric's own unit. A plan may also have `"thresholds": {"alpha": 0.05, "pass_score": 95, "marginal_score": 75}`, which are the defaults. A metric fails if its adjusted p-value is at most `alpha`, or if it's past a percentile's limit. NOTES.md has the limits on an upload and the details of the tests.
+Every field of a metric is required, apart from `percentiles` and `valid_range`. `bad_direction` is `increase`, `decrease` or `either`, and `tolerance` is in the metric's own unit. A plan may also have `"thresholds": {"alpha": 0.05, "pass_score": 95, "marginal_score": 75}`, which are the defaults. A metric fails if its adjusted p-value is at most `alpha`, or if it's past a percentile's limit. NOTES.md has the limits on an upload and the details of the tests.
 
-A tolerance moves each canary sample toward the good side, but stops at the baseline's best sample. That keeps a burst of bad samples in view where most samples sit at the baseline's best, as error counts and success rates do. Where they don't, a tolerance can still hide a regression that hits only some samples. One baseline sample that's better than the usual value can be enough for that. A percentile can catch those.
+A tolerance moves each canary sample toward the good side, but stops at the baseline's best sample. That keeps a burst of bad samples in view where most samples sit at the baseline's best, as error counts and success rates do. Where they don't, a tolerance can still hide a regression that hits only some samples. One baseline sample that's better than the usual value can be enough for that. A percentile can catch those, and a `valid_range` leaves that sample out if it's a glitch.
 
 ## Catching a slow tail
 
@@ -91,6 +91,41 @@ An entry needs a `tolerance`, a `limit` or both, in the metric's own unit, and w
 
 **`alpha` doesn't bound the false alarms of a limit.** A healthy canary fails whenever its percentile happens to be past one, which is often if the service runs near that limit or the samples are few. With under 100 samples, the 99th percentile is simply the worst one.
 
+## Leaving out a monitor's glitches
+
+A metric's `valid_range` says which values can be real. It has a `min`, a `max` or both, and a sample that's outside it is a glitch. Here the monitor wrote one -1 for "no reading", and the canary has 24 minutes of errors:
+
+```sh
+repeat() { yes -- $2 | head -$1 | paste -sd, -; }
+
+id=$(post /teams/$team/analyses $key '{
+  "release": "v2.4.2",
+  "metrics": [
+    {"name": "error_rate", "weight": 1, "bad_direction": "increase", "tolerance": 0.001, "critical": true,
+     "valid_range": {"min": 0, "max": 1},
+     "baseline": [-1, '$(repeat 59 0)'],
+     "canary": ['$(repeat 24 0.5)', '$(repeat 36 0)']}
+  ]
+}' | field id)
+
+sleep 1
+curl -s 127.0.0.1:8080/teams/$team/analyses/$id -H "Authorization: Bearer $key"
+```
+
+Without the range, the -1 is the baseline's best sample, and that passes with 100. With it, the metric fails, and shows what was left out:
+
+```json
+"valid_range": {"min": 0, "max": 1},
+"baseline": {"count": 59, "median": 0, "glitches": 1},
+"canary": {"count": 60, "median": 0, "glitches": 0}
+```
+
+The rank-sum test, the baseline's best sample, `count` and `median` go by the valid samples, and an upload with too few of those gets 400.
+
+**Make the range wide enough for the worst real value.** The rank-sum test never sees a sample that's outside it, so a `max` of 1000 ms hides the requests that took 2 seconds.
+
+**Percentiles still go by every sample, glitches included.** So a limit catches those requests, but a glitch can also trip a limit or water down a tail. NOTES.md says why.
+
 ## What's proved
 The proofs are about calls that return, and take Stet's libraries, such as the store, as given.
 
@@ -98,11 +133,13 @@ The proofs are about calls that return, and take Stet's libraries, such as the s
 
 Each step is proved by itself. Reading the JSON, passing one step's answer to the next and writing the reply are only tested. So is working out each test's p-value, on which every verdict rests.
 - Tied samples share the average of their ranks, and the doubled ranks add up to exactly n(n+1).
-- When a parsed plan is accepted, its metrics, percentiles and samples are passed on unchanged. Its names differ, some metric has weight, no metric repeats a percentile, and one that's bad on `either` has none. Each metric has enough samples for each of its tests to fail the worst canary at the plan's own `alpha`. The worst canary's p-values are only tested, and so is that a good plan is accepted.
+- When a parsed plan is accepted, its metrics, ranges, percentiles and samples are passed on unchanged. Its names differ, some metric has weight, no metric repeats a percentile, and one that's bad on `either` has none. Each metric has enough samples for each of its tests to fail the worst canary at the plan's own `alpha`, counting only the valid ones for the rank-sum test. The worst canary's p-values are only tested, and so is that a good plan is accepted.
 - A metric's tolerance never makes a canary sample count as better than the baseline's best, unless it really is better. A sample that's worse than that best by no more than the tolerance never counts as worse than any baseline sample. Any other that's worse is moved by exactly the tolerance. Reading the samples as decimals of 18 places, and working out the p-value from the moved ones, are only tested.
-- A metric is tested with its own direction and tolerance, and each side's count and median come from its own samples. Working out the median is only tested.
-- A side's percentile is its best sample that at least `at` percent of them are no worse than. `worse_count` is the number of canary samples that are worse than the baseline's percentile by more than the entry's tolerance, and `past_limit` is true exactly when the canary's percentile is worse than the limit.
-- Making canary samples worse never raises an entry's p-value, or brings it back within its limit. This and the last begin once the numbers are read as decimals, which is only tested.
+- A sample is a glitch exactly when it's under its metric's `min` or over its `max`, once they're read as decimals. That reading is only tested, and so is refusing a bad range.
+- A metric's rank-sum test gets its valid samples, and its own direction and tolerance. Each side's count and median come from its own valid samples, and with no range that's all of them. Working out the median is only tested.
+- Adding a glitch to either side never changes `whole_p_value` or the medians. Each side's `count` and `glitches` add up to the number of samples uploaded.
+- A side's percentile is its best sample that at least `at` percent of them are no worse than, glitches included. `worse_count` is the number of canary samples that are worse than both the baseline's percentile and its best valid sample by more than the entry's tolerance, and `past_limit` is true exactly when the canary's percentile is worse than the limit.
+- Making canary samples worse never raises an entry's p-value, or brings it back within its limit, even if they leave the valid range. This and the last begin once the numbers are read as decimals, which is only tested.
 - A metric's p-value is the smallest of its tests', times their number, and at most 1. If no entry has a tolerance, it's the rank-sum test's.
 - Each metric's comparison is judged once, smallest p-value first. The p-values, once rounded to 12 places, are adjusted exactly by Holm's method. The adjusted ones never exceed one and never decrease, and a metric fails exactly when its own is at most `alpha` or it's past a limit. So one that's past a limit never passes, and is never shown as passed.
 - The score is the passing metrics' share of the weight, rounded down to a hundredth, and lies between 0 and 100.
@@ -135,7 +172,7 @@ Each step is proved by itself. Reading the JSON, passing one step's answer to th
 - The rate of false alarms when the canary is the same as the baseline, with and without tolerances on percentiles.
 - That a plan is accepted only if a canary that's worse in every sample would fail it.
 - That a plan gets the reply that scoring it directly would give, through the JSON, the handlers, the store and the workers.
-- That analyses saved before there were percentiles keep their figures, and that a pending one finishes.
+- That analyses saved before there were percentiles or ranges keep their figures, and that a pending one finishes.
 - That an accepted analysis gets its verdict through crashes, power failures and a full disk.
 - That teams take turns on the workers, and that no route lets one team see or change another's data, or tell that it has an analysis. The time that a reply takes isn't compared.
 - The largest uploads, on the built server. A million samples are scored in under two seconds.
