@@ -124,23 +124,26 @@ The rank-sum test, the baseline's best sample, `count` and `median` go by the va
 
 **Make the range wide enough for the worst real value.** The rank-sum test never sees a sample that's outside it, so a `max` of 1000 ms hides the requests that took 2 seconds.
 
-**Percentiles still go by every sample, glitches included.** So a limit catches those requests, but a glitch can also trip a limit or water down a tail. NOTES.md says why.
+**Percentiles still go by every sample, glitches included.** So a limit catches those requests, but a glitch on either side can also fail a healthy canary or hide a slow tail. NOTES.md says why.
 
 ## What's proved
 The proofs are about calls that return, and take Stet's libraries, such as the store, as given.
 
 **Scoring**
 
-Each step is proved by itself. Reading the JSON, passing one step's answer to the next and writing the reply are only tested. So is working out each test's p-value, on which every verdict rests.
+Each step is proved by itself. Reading the JSON, turning its numbers into decimals of 18 places, passing one step's answer to the next and writing the reply are only tested. So is working out each test's p-value, on which every verdict rests.
 - Tied samples share the average of their ranks, and the doubled ranks add up to exactly n(n+1).
-- When a parsed plan is accepted, its metrics, ranges, percentiles and samples are passed on unchanged. Its names differ, some metric has weight, no metric repeats a percentile, and one that's bad on `either` has none. Each metric has enough samples for each of its tests to fail the worst canary at the plan's own `alpha`, counting only the valid ones for the rank-sum test. The worst canary's p-values are only tested, and so is that a good plan is accepted.
-- A metric's tolerance never makes a canary sample count as better than the baseline's best, unless it really is better. A sample that's worse than that best by no more than the tolerance never counts as worse than any baseline sample. Any other that's worse is moved by exactly the tolerance. Reading the samples as decimals of 18 places, and working out the p-value from the moved ones, are only tested.
-- A sample is a glitch exactly when it's under its metric's `min` or over its `max`, once they're read as decimals. That reading is only tested, and so is refusing a bad range.
+- An accepted plan's metrics, ranges, percentiles and samples are passed on unchanged. Its metrics' names differ, some metric has weight, no metric repeats a percentile, and one that's bad on `either` has none. That a good plan is accepted, and a bad range refused, is only tested.
+- In an accepted plan, each test has enough samples to fail the worst possible canary at the plan's own `alpha`. The rank-sum test counts only the valid ones. That canary's p-values are only tested.
+- A metric's tolerance never makes a canary sample count as better than the baseline's best, unless it really is better. A sample that's worse than that best by no more than the tolerance never counts as worse than any baseline sample. Any other that's worse is moved by exactly the tolerance.
+- A sample is a glitch exactly when it's under its metric's `min` or over its `max`.
 - A metric's rank-sum test gets its valid samples, and its own direction and tolerance. Each side's count and median come from its own valid samples, and with no range that's all of them. Working out the median is only tested.
-- Adding a glitch to either side never changes `whole_p_value` or the medians. Each side's `count` and `glitches` add up to the number of samples uploaded.
-- A side's percentile is its best sample that at least `at` percent of them are no worse than, glitches included. `worse_count` is the number of canary samples that are worse than both the baseline's percentile and its best valid sample by more than the entry's tolerance, and `past_limit` is true exactly when the canary's percentile is worse than the limit.
-- Making canary samples worse never raises an entry's p-value, or brings it back within its limit, even if they leave the valid range. This and the last begin once the numbers are read as decimals, which is only tested.
-- A metric's p-value is the smallest of its tests', times their number, and at most 1. If no entry has a tolerance, it's the rank-sum test's.
+- Adding a glitch to either side never changes `whole_p_value` or the medians. If the metric has percentiles, it can still change the verdict.
+- Each side's `count` and `glitches` add up to the number of samples uploaded.
+- A side's percentile is its best sample that at least `at` percent of its samples are no worse than, glitches included. `past_limit` is true exactly when the canary's percentile is worse than the limit.
+- `worse_count` is the number of canary samples that are worse than both the baseline's percentile and its best valid sample, by more than the percentile's tolerance.
+- Making canary samples worse never raises a percentile's p-value, or brings it back within its limit. That doesn't extend to the verdict: samples that get so bad that they leave the valid range drop out of the rank-sum test, which can turn `fail` into `pass`.
+- A metric's p-value is the smallest of its tests', times their number, and at most 1. If no percentile has a tolerance, it's the rank-sum test's.
 - Each metric's comparison is judged once, smallest p-value first. The p-values, once rounded to 12 places, are adjusted exactly by Holm's method. The adjusted ones never exceed one and never decrease, and a metric fails exactly when its own is at most `alpha` or it's past a limit. So one that's past a limit never passes, and is never shown as passed.
 - The score is the passing metrics' share of the weight, rounded down to a hundredth, and lies between 0 and 100.
 - A critical metric that fails makes the verdict fail. Otherwise the verdict follows the score's thresholds.
@@ -154,7 +157,7 @@ Each step is proved by itself. Reading the JSON, passing one step's answer to th
 - One change deletes at most 20 analyses, so a large team is erased in batches. That the batches go on to the end is only tested.
 
 **Access**
-- A team's name, member list, analyses and samples are read only for its members, its keys and the server's own work. Its members and keys always pass that check. What a route then does with them is only tested, and so is who can list, create or revoke a team's keys.
+- A team's name, member list, analyses and samples are read only for its members, its keys and the server's own work. Its members are never taken for outsiders, and nor are its keys on the routes that take one. What a route then does with them is only tested, and so is who can list, create or revoke a team's keys.
 - Looking up one analysis, to show or to watch it, gives an outsider the same refusal whether it exists or not, and whatever it holds. For lists and the other routes, that's only tested.
 - Both take sign-in, and the lookups of a member's or a key's team, as given. Those lookups are only tested.
 
@@ -168,7 +171,7 @@ Each step is proved by itself. Reading the JSON, passing one step's answer to th
 - The exact p-values, against published examples and a plain count of all splits: every case of up to eight samples, random ones of up to ten a side, and small canaries beside large baselines that have three values.
 - That rounding never lets a metric with an exact p-value pass, against counts in whole numbers for up to 100,000 samples, and with a metric exactly at `alpha` in a plan of every size.
 - The percentiles' p-values, against every order of up to ten samples, and against counts in whole numbers for up to a million.
-- The estimated p-values, against the exact ones for samples of many shapes, and against the textbook's formula for large ones. In 10,000 trials, with true values down to 0.000000001, no p-value was out by more than a factor of 1.4. That's no guarantee, and a metric that's very near its limit can still fall on the wrong side.
+- The estimated p-values, against the exact ones for samples of many shapes, and against the textbook's formula for large ones. Most are within a factor of 1.4. But where the canary is small and the baseline has a few common values and some stray ones, one can be over three times too high, or about a third too low, and give the wrong verdict. REVIEWS.md has examples.
 - The rate of false alarms when the canary is the same as the baseline, with and without tolerances on percentiles.
 - That a plan is accepted only if a canary that's worse in every sample would fail it.
 - That a plan gets the reply that scoring it directly would give, through the JSON, the handlers, the store and the workers.
