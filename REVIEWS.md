@@ -40,3 +40,52 @@ These follow NOTES.md or README.md, so they aren't counted as bugs, but each can
 - Deleting that team. The data folder stayed at 63 MB for the 75 seconds that I watched, and was 1.4 MB after a restart. The store may keep removed data for a day (`stet doc STORE.erasing`).
 
 I didn't try an upgrade from an older build, or run slow/full_team.stet.
+
+## 2027-01-07, a second review, at d93b257
+
+The code is the same, so the bug and the questions above still stand. Plans have the same defaults as above, and everything was seen on the built server.
+
+### Bug 1: a tiny tolerance hides a burst of errors, even where most samples sit at the baseline's best
+README.md says that a tolerance "keeps a burst of bad samples in view where most samples sit at the baseline's best, as error counts and success rates do". That fails if the baseline also has a second common value. Unlike in question 4 above, the baseline's best is its usual value here.
+
+| | Baseline | Canary | With a tolerance of 0 | With 0.001 |
+|-|-|-|-|-|
+| A burst in an error rate | 800 of 0, and 200 of 0.01 | 760 of 0, 190 of 0.01, and 50 of 0.5 | `fail`, p = 0.0037 | `pass` with 100, p = 0.26 |
+| A burst in an hour's error counts | 36 of 0, and 24 of 1 | 27 of 0, 18 of 1, and 15 of 500 | `fail`, p = 0.0040 | `pass` with 100, p = 0.091 |
+| An error in every minute | 33 of 0, and 27 of 1 | 60 of 1 | `fail`, p = 0 | `pass` with 100, p = 0.16 |
+| Errors rise from 30% to 45% | 700 of 0, and 300 of 1 | 550 of 0, and 450 of 1 | `fail`, p = 2e-12 | `pass` with 100, p = 0.26 |
+
+Each should get `fail`, since its extra errors are at least 500 times the tolerance. The last three get the same p-values with a tolerance of 1e-9. Percentiles can catch the first three, but the last still passes with entries at 50, 90, 95 and 99 that have a tolerance of 0.001.
+
+**This one needs the owner.** The program follows the rule that they set in the ticket at 03d6479. But that ticket also says that "a tolerance of 0.001 is meant to forgive errors of 0.001", and that the rule helps with just such metrics. Either the rule or README.md's promise has to change.
+
+### Bug 2: the last member can leave just after another deletes their account, and the team is lost
+Cy creates a team and adds Bob, who uploads an analysis. Cy calls `DELETE /me` and gets 204. Straight after that reply, Bob calls `DELETE /teams/:team/members/:id` on himself.
+
+He should get 409, since NOTES.md says that the last member can't leave, and the member list already shows only him. He gets 204, and nobody can reach the team or its analyses again. It happened in all 40 tries with no pause, and with a pause of 5 ms. After 10 ms he got the 409, so it takes a script, such as one that offboards several people.
+
+### Bug 3: being removed from one team spoils a retry in another
+Ann uploads to her own team with her token and `Idempotency-Key: deploy-1`, and gets 202. Bob then removes her from a different team. She sends the same upload again.
+
+NOTES.md says that she gets the first reply, and she's still in that team. She gets 409 `already_done`, without the analysis's id.
+
+### Bug 4: deleted analyses still count as pending
+While eight other teams had six of the largest analyses each to score, a team uploaded small ones until it got 429, and then deleted them all. Its list was empty, so its next upload should get 202. It got 429, "the team has too many analyses pending", for another 3 seconds.
+
+### For the owner to decide
+6. **Is it acceptable that a worse canary can turn `fail` into `pass`, even with no range?** The baseline is two 0s and eight 2s. A canary of one 0, five 2s and four 3s fails, with a p-value of 0.030. Make one of those 3s a 5000, and it gets `pass` with 100, at 0.058. Both p-values are right by a count of all splits, so it comes from ties in an exact test. It was 1 of 20,000 random metrics. README.md warns only of samples that leave the range.
+7. **Should a metric be refused if its range and tolerance mean that it can never fail?** With `{"min": 0, "max": 1}` and a tolerance of 5, perhaps meant as 5%, a baseline of sixty 0s and a canary of sixty 1s gets `pass` with 100. A metric with too few samples is refused for just that reason.
+8. **Should a retry be safe when a pipeline's key is replaced?** The same upload and `Idempotency-Key`, sent with two of a team's keys, made two analyses. Neither file says that it goes by the caller.
+
+### Tried, with nothing else found
+- Upgrades from 8a1984f, baf6da5, ceca93a and 261cee6, after a kill and after a clean stop, with finished, partly compared and waiting analyses. Figures, sessions, keys and stored replies were kept, and the ticket's case 7 holds. An older build refuses to start on data that it would lose.
+- A team of 10,000 of the widest analyses, by my own script with slow/full_team.stet's plan. It took 15 minutes and 3.2 GB, while another team's analyses took under half a second each. I paged through them all before and after a kill, sent eight uploads at once for the last place, and deleted the only member's account.
+- A kill as a team of 9,000 analyses began to be erased. None were left in the files after it had run on and been restarted.
+- Backlogs of 720 analyses over 80 teams, and of 600 over 12 teams with 64 workers. A new team waited under 5 seconds.
+- Sixty of the largest uploads with 512 MB of memory. About half got 503 or 500, and all that were accepted finished.
+- A data file cut short, emptied, removed or changed, which stops the server from starting. The data folder through a link, and a second server on it.
+- Two members who remove each other or delete their accounts at once, a key created as its maker is removed, a deleted account's name used again, the limit of 100 teams, and the password after ten minutes.
+- Eight watchers of one analysis, streams as it's deleted or their key is revoked, and 300 streams one after another.
+- Bodies that were chunked, compressed, doubled, cut short or deeply nested, a number of 20 million digits, and 16 million samples.
+- 20,000 random metrics with one thing changed. Shuffling and rescaling changed no p-value, and a larger tolerance never failed one that had passed. Negating the samples and the direction changed 612 p-values, by up to about a fifth, which is within the estimate's error above.
+- Sixty metrics of 0s and 1s with 20,000 to 500,000 samples a side. Their p-values were within 0.01% of the true ones.
