@@ -2,16 +2,21 @@
 // moves each toward the good side, but stops at the baseline's best. Past that, a canary's ordinary
 // samples would count in its favor, and could outvote a burst of bad ones.
 
+spec fn is_repeated(baseline: [i128], value: i128) -> Bool { baseline.count(it => it == value) > 1 }
+
 // For a metric whose higher samples are worse.
 pub fn increase(canary: [i128], baseline: [i128], tolerance: i128) -> List<i128> {
   require not baseline.is_empty() and tolerance >= 0
   claim result.size == canary.size
   claim if canary.is_sorted() { result.is_sorted() }
 
-  // A sample moves by the whole tolerance if there's room, and never further or the other way.
+  // A sample moves by the whole tolerance if there's room, unless it stops on a repeated value. It
+  // never moves further, or the other way.
   claim every at, sample in canary {
     sample - tolerance <= result[at] <= sample
-      and if baseline.any(usual => usual <= sample - tolerance) { result[at] == sample - tolerance }
+      and if baseline.any(usual => usual <= sample - tolerance) {
+        result[at] == sample - tolerance or is_repeated(baseline, result[at])
+      }
   }
 
   // A sample counts as better than the whole baseline only if it's as it was uploaded.
@@ -19,10 +24,19 @@ pub fn increase(canary: [i128], baseline: [i128], tolerance: i128) -> List<i128>
     if baseline.all(usual => result[at] < usual) { result[at] == sample }
   }
 
-  // One that's within the tolerance of the baseline's best counts as no worse than any of them.
+  // It's moved past a repeated value only if the tolerance reaches a better one of the baseline's.
   claim every at, sample in canary {
-    if baseline.all(usual => sample <= usual + tolerance) {
-      baseline.all(usual => result[at] <= usual)
+    every usual in baseline {
+      if is_repeated(baseline, usual) and result[at] < usual <= sample {
+        baseline.any(better => sample - tolerance <= better < usual)
+      }
+    }
+  }
+
+  // It never counts as worse than a baseline sample that it's within the tolerance of.
+  claim every at, sample in canary {
+    every usual in baseline {
+      if sample <= usual + tolerance { result[at] <= usual }
     }
   }
 
@@ -37,7 +51,9 @@ pub fn decrease(canary: [i128], baseline: [i128], tolerance: i128) -> List<i128>
   claim if canary.is_sorted() { result.is_sorted() }
   claim every at, sample in canary {
     sample <= result[at] <= sample + tolerance
-      and if baseline.any(usual => usual >= sample + tolerance) { result[at] == sample + tolerance }
+      and if baseline.any(usual => usual >= sample + tolerance) {
+        result[at] == sample + tolerance or is_repeated(baseline, result[at])
+      }
   }
 
   claim every at, sample in canary {
@@ -45,8 +61,16 @@ pub fn decrease(canary: [i128], baseline: [i128], tolerance: i128) -> List<i128>
   }
 
   claim every at, sample in canary {
-    if baseline.all(usual => sample >= usual - tolerance) {
-      baseline.all(usual => result[at] >= usual)
+    every usual in baseline {
+      if is_repeated(baseline, usual) and result[at] > usual >= sample {
+        baseline.any(better => sample + tolerance >= better > usual)
+      }
+    }
+  }
+
+  claim every at, sample in canary {
+    every usual in baseline {
+      if sample >= usual - tolerance { result[at] >= usual }
     }
   }
 

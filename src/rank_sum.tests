@@ -83,16 +83,20 @@ type Side = List<Tenths> where 1 <= it.size <= 60
 fn from_tenths(side: Side) -> List<F64> { side.map(tenths => F64(tenths) / 10.0) }
 
 // Moves each of the canary's samples one `step` at a time, as long as the tolerance lasts and some
-// sample of the baseline is still better.
+// sample of the baseline is still better. Then it goes back to the last of the baseline's values
+// that it was on, if the baseline has that one more than once.
 fn forgiven(canary: [Int], baseline: [Int], tolerance: Int, step: Int) -> List<Int> {
   best = baseline.max_by(value => value * step) else panic("a baseline has samples")
+  var counts = Map<Int, Int>()
+  for value in baseline { counts.increment(value) }
   canary.map(sample => {
-    var value = sample
-    for _ in 0..tolerance {
-      if value * step < best * step { value += step }
+    var value = sample, met = List<Int>()
+    for moved in 0..=tolerance {
+      if moved > 0 and value * step < best * step { value += step }
+      if counts.has(value) { met.push(value) }
     }
 
-    value
+    if met.last() is some(last) and counts.get(last) != 1 { last } else { value }
   })
 }
 
@@ -215,6 +219,18 @@ test "beside a steady baseline, a tolerance only clears the samples that are wit
   canary = excesses.map(excess => F64(usual + sign * excess))
   cleared = excesses.map(excess => F64(usual + sign * if excess <= tolerance { 0 } else { excess }))
   expect p_of(baseline, canary, bad, F64(tolerance)) == p_of(baseline, cleared, bad)
+}
+
+test "where a baseline repeats each of its values, a tolerance under their spacing changes nothing" (
+  seed: u32,
+  bad: Direction,
+) {
+  var rng = random.new(seed)
+  levels = 1 + rng.below(6)
+  once = List.filled_by(1 + rng.below(20), _ => F64(rng.below(levels)))
+  canary = List.filled_by(1 + rng.below(40), _ => F64(rng.below(levels + 2) - 1))
+  tolerance = [1e-9, 0.001, 0.999][rng.below(3)]
+  expect p_of(once + once, canary, bad, Tolerance(tolerance)) == p_of(once + once, canary, bad)
 }
 
 // README.md warns of this.
