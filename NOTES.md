@@ -13,14 +13,14 @@
 7. One team's backlog doesn't hold up another team's analysis.
 8. `failed_metrics` names exactly the metrics that failed, and `vetoed_by` the critical ones among them.
 9. A metric's tolerance never makes a canary sample count as better than the baseline's best, unless it really is better.
-10. A canary sample that's worse than the baseline's best by no more than a test's tolerance never counts, in that test, as worse than any baseline sample.
+10. A canary sample that's worse than a valid baseline sample by no more than the metric's tolerance never counts as worse than it in the rank-sum test. One that's within an entry's tolerance of the baseline's best is never in its `worse_count`.
 11. Where p-values are exact, rounding never lets a metric pass. A metric fails exactly when its shown adjusted p-value is at most `alpha` or it's past a limit.
 12. A metric that's past a limit never passes.
 13. Making a canary sample worse never raises a percentile entry's p-value, or brings it back within its limit.
-14. A plan with no percentiles is judged by its rank-sum tests alone. If it has no range either, it gets the same figures and verdict as before there were percentiles.
+14. A plan with no percentiles is judged by its rank-sum tests alone.
 15. Adding a glitch to either side never changes a metric's `whole_p_value` or its medians.
 16. Each side's `count` and `glitches` add up to the number of samples uploaded.
-17. A plan with no range gets the same figures and verdict as before there were ranges.
+17. A plan with no range is judged by all of its samples.
 
 ## Other rules
 **Glitches**

@@ -56,7 +56,9 @@ A team's key works only on the routes marked \*. Lists of teams and analyses tak
 
 Every field of a metric is required, apart from `percentiles` and `valid_range`. `bad_direction` is `increase`, `decrease` or `either`, and `tolerance` is in the metric's own unit. A plan may also have `"thresholds": {"alpha": 0.05, "pass_score": 95, "marginal_score": 75}`, which are the defaults. A metric fails if its adjusted p-value is at most `alpha`, or if it's past a percentile's limit. NOTES.md has the limits on an upload and the details of the tests.
 
-A tolerance moves each canary sample toward the good side, but stops at the baseline's best sample. That keeps a burst of bad samples in view where most samples sit at the baseline's best, as error counts and success rates do. Where they don't, a tolerance can still hide a regression that hits only some samples. One baseline sample that's better than the usual value can be enough for that. A percentile can catch those, and a `valid_range` leaves that sample out if it's a glitch.
+A tolerance moves each canary sample toward the good side, but stops at the baseline's best sample. It also stops at the best of the baseline's values that the sample starts on, passes or lands on, if the baseline has that value more than once. So where a baseline keeps to a few values, as error counts do, a tolerance that's less than the gaps between them leaves the canary's ordinary samples alone.
+
+**A tolerance can still hide a regression that hits only some samples,** wherever it does move the ordinary ones, since they then count in the canary's favor. It does that if the baseline's samples mostly differ, as latencies do, or if it reaches from the usual value to a better one of the baseline's. Beside one 1 and fifty-nine of 0.999, a success rate that drops to 0.5 in 24 minutes of 60 fails with a tolerance of 0.0001, and passes with 0.001. A percentile can catch those.
 
 ## Catching a slow tail
 
@@ -112,7 +114,7 @@ sleep 1
 curl -s 127.0.0.1:8080/teams/$team/analyses/$id -H "Authorization: Bearer $key"
 ```
 
-Without the range, the -1 is the baseline's best sample, and that passes with 100. With it, the metric fails, and shows what was left out:
+Without the range, the -1 would count as a reading, and as the baseline's best. The metric fails either way, and with the range it shows what was left out:
 
 ```json
 "valid_range": {"min": 0, "max": 1},
@@ -135,7 +137,8 @@ Each step is proved by itself. Reading the JSON, turning its numbers into decima
 - Tied samples share the average of their ranks, and the doubled ranks add up to exactly n(n+1).
 - An accepted plan's metrics, ranges, percentiles and samples are passed on unchanged. Its metrics' names differ, some metric has weight, no metric repeats a percentile, and one that's bad on `either` has none. That a good plan is accepted, and a bad range refused, is only tested.
 - In an accepted plan, each test has enough samples to fail the worst possible canary at the plan's own `alpha`. The rank-sum test counts only the valid ones. That canary's p-values are only tested.
-- A metric's tolerance never makes a canary sample count as better than the baseline's best, unless it really is better. A sample that's worse than that best by no more than the tolerance never counts as worse than any baseline sample. Any other that's worse is moved by exactly the tolerance.
+- A metric's tolerance never makes a canary sample count as better than the baseline's best, unless it really is better. A sample that's worse than a baseline sample by no more than the tolerance never counts as worse than it.
+- If the best baseline value that a sample starts on, passes or lands on is repeated, the sample stops there. Otherwise it's moved by exactly the tolerance, or as far as the baseline's best.
 - A sample is a glitch exactly when it's under its metric's `min` or over its `max`.
 - A metric's rank-sum test gets its valid samples, and its own direction and tolerance. Each side's count and median come from its own valid samples, and with no range that's all of them. Working out the median is only tested.
 - Adding a glitch to either side never changes `whole_p_value` or the medians. If the metric has percentiles, it can still change the verdict.

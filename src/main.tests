@@ -680,7 +680,7 @@ fn sides(reply: Reply) -> Text {
     .join(", ")
 }
 
-test "a glitch in the baseline doesn't hide a burst of errors, once there's a range"
+test "a glitch in the baseline doesn't hide a burst of errors, with or without a range"
     with scenarios {
   with_server(() => {
     ann = sign_up("ann")
@@ -688,7 +688,7 @@ test "a glitch in the baseline doesn't hide a burst of errors, once there's a ra
     samples = Samples { ..burst(60, 0.0, 24, 0.5), baseline: times(1, -1.0) + times(59, 0.0) }
     line = critical(:increase, 0.001, samples)
     without = finished(ann, submit(ann, team, plan([line])))
-    expect outcome(without) == `"pass" 100.00 [] []` and sides(without) == "60 0 0, 60 0 0"
+    expect outcome(without) == `"fail" 0.00 ["x"] ["x"]` and sides(without) == "60 0 0, 60 0 0"
     expect without.json_at("metrics.0.valid_range") == "null"
 
     result = finished(ann, submit(ann, team, plan([with_range(line, `{"min":0,"max":1}`)])))

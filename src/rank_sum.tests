@@ -234,10 +234,11 @@ test "where a baseline repeats each of its values, a tolerance under their spaci
 }
 
 // README.md warns of this.
-test "a tolerance can still hide a burst if the baseline's best is better than its usual value" {
+test "a tolerance can still hide a burst if it reaches a value that's better than the usual one" {
+  baseline = List.filled(59, 1.0) + [0.0]
   canary = List.filled(24, 50.0) + List.filled(36, 1.0)
-  expect p_of(List.filled(60, 1.0), canary, :increase, 0.1) < 1e-8
-  expect p_of(List.filled(59, 1.0) + [0.0], canary, :increase, 0.1) > 0.5
+  expect p_of(baseline, canary, :increase, 0.999) < 1e-8
+  expect p_of(baseline, canary, :increase, 1.0) > 0.5
 }
 
 // Returns as many zeros, ones and twos as `counts` says.
