@@ -798,14 +798,79 @@ test "a bad range, or a sample that's no glitch either, is refused with its fiel
   })
 }
 
-test "a canary that's so slow that it leaves the range is still past its limit" with scenarios {
+test "a baseline's glitches don't hide a slow tail" with scenarios {
+  with_server(() => {
+    ann = sign_up("ann")
+    samples = Samples {
+      baseline: span(101, 200) + times(2, 99999.0),
+      canary: span(101, 190) + times(10, 2000.0),
+    }
+
+    x = Metric { ..plain, tolerance: 5.0, critical: true }
+    line = with_entries(x, samples, `{"at":99,"tolerance":50}`)
+    body = plan([with_range(line, `{"min":0,"max":60000}`)])
+    result = finished(ann, submit(ann, new_team(ann), body))
+    expect reading(result, 0) == "199 2000 10 0.004829057971 null"
+    expect outcome(result) == `"fail" 0.00 ["x"] ["x"]`
+  })
+}
+
+test "a canary's glitches neither trip a limit nor get it under one" with scenarios {
+  with_server(() => {
+    ann = sign_up("ann")
+    (bad_direction, range, entry, samples, shown, expected) = each(
+      (
+        Direction.decrease,
+        `{"min":0,"max":1}`,
+        `{"at":99,"limit":0.9}`,
+        burst(60, 1.0, 1, -1.0),
+        "1 1 null null false",
+        `"pass" 100.00 [] []`,
+      ),
+      (
+        Direction.increase,
+        `{"min":0}`,
+        `{"at":50,"limit":800}`,
+        burst(20, 900.0, 10, -1.0),
+        "900 900 null null true",
+        `"fail" 0.00 ["x"] ["x"]`,
+      ),
+    )
+
+    line = with_entries(Metric { ..plain, bad_direction, critical: true }, samples, entry)
+    result = finished(ann, submit(ann, new_team(ann), plan([with_range(line, range)])))
+    expect reading(result, 0) == shown and outcome(result) == expected
+  })
+}
+
+// README.md warns of this.
+test "a limit doesn't see a sample that's so slow that it leaves the range" with scenarios {
   with_server(() => {
     ann = sign_up("ann")
     samples = Samples { baseline: span(101, 200), canary: span(101, 190) + times(10, 2000.0) }
-    line = with_entries(plain, samples, `{"at":99,"tolerance":5,"limit":800}`)
+    line = with_entries(Metric { ..plain, critical: true }, samples, `{"at":99,"limit":800}`)
     result = finished(ann, submit(ann, new_team(ann), plan([with_range(line, `{"max":1000}`)])))
     expect sides(result) == "100 150.5 0, 90 145.5 10"
-    expect reading(result, 0) == "199 2000 10 0.004829057971 true"
+    expect reading(result, 0) == "199 190 null null false"
+    expect outcome(result) == `"pass" 100.00 [] []`
+  })
+}
+
+test "a percentile's test needs enough valid samples" with scenarios {
+  with_server(() => {
+    ann = sign_up("ann")
+    team = new_team(ann)
+    bodies = [38, 39].map(top => {
+      samples = Samples { baseline: span(1, top) + times(1, -1.0), canary: [100.0] }
+      plan([with_range(with_entries(plain, samples, `{"at":100,"tolerance":0}`), `{"min":0}`)])
+    })
+
+    refused = ann.post("{team}/analyses", bodies[0])
+    expect refused.status() == 400 and refused.contains("too few samples")
+
+    result = finished(ann, submit(ann, team, bodies[1]))
+    expect reading(result, 0) == "39 100 1 0.025000000000 null"
+    expect result.json_at("metrics.0.p_value") == "0.050000000000"
     expect result.text_at("verdict") == "fail"
   })
 }
