@@ -87,7 +87,7 @@ pub fn compare(metric: Metric, samples: Samples, entries: [Entry] = []) -> Compa
   }
 }
 
-// Adding a glitch anywhere in either side never changes the rank-sum test's p-value or the medians.
+// Adding a glitch anywhere in either side changes nothing but that side's number of glitches.
 // Nothing calls this, and it's here to be proved.
 pub fn glitch_changes_nothing(
   metric: Metric,
@@ -112,12 +112,9 @@ pub fn glitch_changes_nothing(
 
   (before, after) = (compare(metric, samples, entries), compare(metric, glitched, entries))
   prove identical(glitches.leave_out(glitched, range), glitches.leave_out(samples, range))
-  prove identical(after.baseline.median, before.baseline.median)
-  proof_only(
-    after.whole_p_value == before.whole_p_value
-      and identical(after.baseline.median, before.baseline.median)
-      and identical(after.canary.median, before.canary.median),
-  )
+  var expected = before
+  if is_in_canary { expected.canary.glitches += 1 } else { expected.baseline.glitches += 1 }
+  proof_only(identical(after, expected))
 }
 
 proof fn glitch_is_left_out(

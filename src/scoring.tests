@@ -193,9 +193,22 @@ test "a glitch changes nothing but its side's number of glitches" (seed: u32, ba
   ranged = Metric { ..plain, valid_range: ValidRange { min: 0.0, max: 3.0 } }
   baseline = draw(edit rng, :few_values, 1 + rng.below(12))
   var samples = Samples { baseline, canary: draw(edit rng, :few_values, 1 + rng.below(12)) }
-  var expected = Comparison { ..compare(plain, samples), metric: ranged }
+  entries = List.filled_by(if bad is :either { 0 } else { rng.below(4) }, place => Entry {
+    at: Percent.units(10_000 - 1500 * place - rng.below(1500)),
+    tolerance: F64(rng.below(4)) / 2.0,
+    limit: F64(rng.below(4)),
+  })
+
+  var expected = Comparison { ..compare(plain, samples, entries), metric: ranged }
+  other = with_p(metric("other", 4), 0.3)
+  clean = judge([expected, other], Thresholds { alpha: 0.5 })
   for _ in 0..10 {
-    expect compare(ranged, samples) == expected
+    found = compare(ranged, samples, entries)
+    expect found == expected
+    report = judge([found, other], Thresholds { alpha: 0.5 })
+    expect report.verdict == clean.verdict and report.score == clean.score
+    expect report.findings.map(it => (it.adjusted_p_value, it.passed))
+      == clean.findings.map(it => (it.adjusted_p_value, it.passed))
 
     // A tolerance would move some of these into the range.
     glitch = Sample([-1e18, -1.0, -0.25, 3.25, 4.0, 1e18][rng.below(6)])
