@@ -1,8 +1,5 @@
 # Notes
 
-## Open question
-**Should percentiles leave out glitches too?** The ticket for `valid_range` doesn't name them, so they still go by every sample uploaded. A glitch can thus trip a limit, be counted in `worse_count`, or water down a tail, as it does with no range. Leaving out the canary's glitches would break rule 13, since a sample that got worse until it left the range would bring a percentile back within its limit. Leaving out only the baseline's would fail a healthy canary whose monitor glitches just as often.
-
 ## Rules that must always hold
 1. A critical metric that fails makes the verdict fail, whatever the score.
 2. The score lies between 0 and 100, and is the passing metrics' share of the weight.
@@ -16,9 +13,9 @@
 10. A canary sample that's worse than a valid baseline sample by no more than the metric's tolerance never counts as worse than it in the rank-sum test. One that's within an entry's tolerance of the baseline's best is never in its `worse_count`.
 11. Where p-values are exact, rounding never lets a metric pass. A metric fails exactly when its shown adjusted p-value is at most `alpha` or it's past a limit.
 12. A metric that's past a limit never passes.
-13. Making a canary sample worse never raises a percentile entry's p-value, or brings it back within its limit.
+13. Making a canary sample worse never raises a percentile entry's p-value, or brings it back within its limit, if the sample is valid before and after.
 14. A plan with no percentiles is judged by its rank-sum tests alone.
-15. Adding a glitch to either side never changes a metric's `whole_p_value` or its medians.
+15. In an accepted upload, glitches change no figure but `glitches`, and no verdict.
 16. Each side's `count` and `glitches` add up to the number of samples uploaded.
 17. A plan with no range is judged by all of its samples.
 
@@ -26,7 +23,7 @@
 **Glitches**
 - A metric's `valid_range` has a `min`, a `max` or both, and `min` can't be over `max`. A null range or end counts as left out.
 - A sample that's under `min` or over `max`, before any tolerance, is a glitch. One that's exactly at an end is valid.
-- The rank-sum test, the baseline's best sample, and each side's `count` and `median` go by the valid samples. Percentiles and the limits on an upload go by all of them.
+- The rank-sum test, the baseline's best sample, percentiles, each side's `count` and `median`, and the check for too few samples go by the valid samples. The limits on an upload go by all of them.
 
 **The rank-sum test**
 - It's one-sided, and tests the canary, as the tolerance has moved it, against the baseline's valid samples as they were uploaded. For `either`, each direction is tested in its own way, and the smaller p-value is doubled.
@@ -36,9 +33,8 @@
 
 **Percentiles**
 - A metric has up to five entries, each at a different `at`, from 50 to 100 with up to two decimal places. Each has a `tolerance`, a `limit` or both, and a null counts as left out. A metric that's bad on `either` has none.
-- A side's percentile is the sample, as uploaded, in place `at` × the number uploaded / 100, rounded up, from best to worst.
-- An entry's tolerance is separate from the metric's, and adds a test. `worse_count` is the number of canary samples that are worse than the baseline's percentile by more than it. The p-value is the chance that at least that many would come after the baseline's sample in that place, if all the samples were different and in a random order. It's exact at every size.
-- If the baseline's percentile is a glitch that's better than its best valid sample, `worse_count` is counted from that best instead, to keep rule 10. The glitch is still shown as the percentile.
+- A side's percentile is the valid sample, as uploaded, in place `at` × its `count` / 100, rounded up, from best to worst.
+- An entry's tolerance is separate from the metric's, and adds a test. `worse_count` is the number of valid canary samples that are worse than the baseline's percentile by more than it. The p-value is the chance that at least that many would come after the baseline's sample in that place, if all the samples were different and in a random order. It's exact at every size.
 - A canary's percentile that's worse than the limit fails the metric, whatever the baseline's is. Exactly at the limit is within it. No tolerance applies, and a limit changes no p-value or order.
 
 **Scoring**
@@ -48,7 +44,7 @@
 - "The order the metrics were tested" is Holm's: smallest p-value first, with ties in the plan's order. A finished analysis lists its metrics that way. A pending one lists those compared so far in the plan's order, with no adjusted p-value yet.
 - A weight is from 0 to 1,000,000, with up to four decimal places, and some metric has to have one above 0. A critical metric with no weight still vetoes.
 - A plan's metrics have different names. Unless it says otherwise, a score of 95 passes, 75 is marginal, and `alpha` is 0.05.
-- A metric with too few samples ever to fail refuses the upload (400), since it would pass however bad the canary was. Each of its tests has to be able to fail it alone: the test's smallest possible p-value, times the metric's number of tests and the number of metrics, is at most `alpha`. A limit doesn't help. The rank-sum test counts only valid samples, so each side needs one. At the default `alpha`, ten valid samples on each side are always enough for a metric whose entries have no tolerance.
+- A metric with too few samples ever to fail refuses the upload (400), since it would pass however bad the canary was. Each of its tests has to be able to fail it alone: the test's smallest possible p-value, times the metric's number of tests and the number of metrics, is at most `alpha`. A limit doesn't help. At the default `alpha`, ten valid samples on each side are always enough for a metric whose entries have no tolerance.
 
 **Analyses**
 - Retrying an upload with the same `Idempotency-Key` gets the first reply, even if that analysis has since been deleted. A key is remembered for a day.

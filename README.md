@@ -122,11 +122,9 @@ Without the range, the -1 would count as a reading, and as the baseline's best. 
 "canary": {"count": 60, "median": 0, "glitches": 0}
 ```
 
-The rank-sum test, the baseline's best sample, `count` and `median` go by the valid samples, and an upload with too few of those gets 400.
+Every test, percentile and limit goes by the valid samples, as do `count` and `median`. An upload with too few of those gets 400.
 
-**Make the range wide enough for the worst real value.** The rank-sum test never sees a sample that's outside it, so a `max` of 1000 ms hides the requests that took 2 seconds.
-
-**Percentiles still go by every sample, glitches included.** So a limit catches those requests, but a glitch on either side can also fail a healthy canary or hide a slow tail. NOTES.md says why.
+**Make the range wide enough for the worst real value.** Nothing sees a sample that's outside it, not even a percentile's `limit`. So a `max` of 1000 ms hides the requests that took 2 seconds, and a canary that has them can pass a limit of 800.
 
 ## What's proved
 The proofs are about calls that return, and take Stet's libraries, such as the store, as given.
@@ -136,16 +134,16 @@ The proofs are about calls that return, and take Stet's libraries, such as the s
 Each step is proved by itself. Reading the JSON, turning its numbers into decimals of 18 places, passing one step's answer to the next and writing the reply are only tested. So is working out each test's p-value, on which every verdict rests.
 - Tied samples share the average of their ranks, and the doubled ranks add up to exactly n(n+1).
 - An accepted plan's metrics, ranges, percentiles and samples are passed on unchanged. Its metrics' names differ, some metric has weight, no metric repeats a percentile, and one that's bad on `either` has none. That a good plan is accepted, and a bad range refused, is only tested.
-- In an accepted plan, each test has enough samples to fail the worst possible canary at the plan's own `alpha`. The rank-sum test counts only the valid ones. That canary's p-values are only tested.
+- In an accepted plan, each test has enough samples to fail the worst possible canary at the plan's own `alpha`. Only the valid ones count. That canary's p-values are only tested.
 - A metric's tolerance never makes a canary sample count as better than the baseline's best, unless it really is better. A sample that's worse than a baseline sample by no more than the tolerance never counts as worse than it.
 - If the best baseline value that a sample starts on, passes or lands on is repeated, the sample stops there. Otherwise it's moved by exactly the tolerance, or as far as the baseline's best.
 - A sample is a glitch exactly when it's under its metric's `min` or over its `max`.
-- A metric's rank-sum test gets its valid samples, and its own direction and tolerance. Each side's count and median come from its own valid samples, and with no range that's all of them. Working out the median is only tested.
-- Adding a glitch to either side never changes `whole_p_value` or the medians. If the metric has percentiles, it can still change the verdict.
+- A metric's rank-sum test and its percentiles get its valid samples, and its own direction and tolerances. Each side's count and median come from its own valid samples, and with no range that's all of them. Working out the median is only tested.
+- Adding a glitch to either side changes none of a metric's own figures but `glitches`. That the adjusted p-values, the score and the verdict then stay the same is only tested.
 - Each side's `count` and `glitches` add up to the number of samples uploaded.
-- A side's percentile is its best sample that at least `at` percent of its samples are no worse than, glitches included. `past_limit` is true exactly when the canary's percentile is worse than the limit.
-- `worse_count` is the number of canary samples that are worse than both the baseline's percentile and its best valid sample, by more than the percentile's tolerance.
-- Making canary samples worse never raises a percentile's p-value, or brings it back within its limit. That doesn't extend to the verdict: samples that get so bad that they leave the valid range drop out of the rank-sum test, which can turn `fail` into `pass`.
+- A side's percentile is its best valid sample that at least `at` percent of its valid samples are no worse than. `past_limit` is true exactly when the canary's percentile is worse than the limit.
+- `worse_count` is the number of valid canary samples that are worse than the baseline's percentile by more than the percentile's tolerance.
+- Making valid canary samples worse never raises a percentile's p-value, or brings it back within its limit, so long as they stay valid. One that gets so bad that it leaves the range drops out of every test, which can turn `fail` into `pass`.
 - A metric's p-value is the smallest of its tests', times their number, and at most 1. If no percentile has a tolerance, it's the rank-sum test's.
 - Each metric's comparison is judged once, smallest p-value first. The p-values, once rounded to 12 places, are adjusted exactly by Holm's method. The adjusted ones never exceed one and never decrease, and a metric fails exactly when its own is at most `alpha` or it's past a limit. So one that's past a limit never passes, and is never shown as passed.
 - The score is the passing metrics' share of the weight, rounded down to a hundredth, and lies between 0 and 100.

@@ -1,9 +1,5 @@
 // Judges one metric by its percentiles: against the baseline's, and against fixed limits.
-//
-// Percentiles go by every sample, glitches included. If those were left out, a canary sample could
-// get so bad that it left the valid range, and bring its metric back within a limit.
 import ./exceedance { Race }
-import ./glitches { is_valid, ValidRange }
 import ./rank_sum { fixed_point, Direction, Probability, Sample, Samples, Tolerance }
 
 pub type Percent = Decimal(2) where 50 <= it <= 100
@@ -23,25 +19,14 @@ pub data Reading {
   past_limit: Bool?,
 }
 
-// Returns a reading for each entry, in the same order.
-pub fn measure(
-  entries: [Entry],
-  samples: Samples,
-  bad: Direction,
-  range: ValidRange? = none,
-) -> List<Reading> {
+// Takes a metric's valid samples, and returns a reading for each entry, in the same order.
+pub fn measure(entries: [Entry], samples: Samples, bad: Direction) -> List<Reading> {
   require entries.is_empty() or bad is not :either
   claim result.size == entries.size
   claim every at, entry in entries {
     identical(
       result[at],
-      read(
-        entry,
-        best_first(samples.baseline, bad),
-        best_first(samples.canary, bad),
-        bad,
-        best_valid(best_first(samples.baseline, bad), range),
-      ),
+      read(entry, best_first(samples.baseline, bad), best_first(samples.canary, bad), bad),
     )
   }
 
@@ -49,8 +34,7 @@ pub fn measure(
 
   if entries.is_empty() { return [] }
   (baseline, canary) = (best_first(samples.baseline, bad), best_first(samples.canary, bad))
-  best = best_valid(baseline, range)
-  entries.map(entry => read(entry, baseline, canary, bad, best))
+  entries.map(entry => read(entry, baseline, canary, bad))
 }
 
 // Returns the p-value that an entry's test would give if it counted every one of the canary's.
@@ -101,22 +85,7 @@ fn percentile(side: [Graded], at: Percent) -> Graded {
   side[place_of(at, side.size) - 1]
 }
 
-// Returns the badness of the side's best valid sample.
-fn best_valid(side: [Graded], range: ValidRange?) -> i128 {
-  proved require is_best_first(side)
-  claim any it in side { is_valid(it.sample, range) and it.badness == result }
-  claim every it in side {
-    if is_valid(it.sample, range) { result <= it.badness }
-  }
-
-  claim if range is none { result == side[0].badness }
-
-  best = side.first_where(it => is_valid(it.sample, range)) else panic("a side has a valid sample")
-  best.badness
-}
-
-// `best` is the badness of the baseline's best valid sample.
-fn read(entry: Entry, baseline: [Graded], canary: [Graded], bad: Direction, best: i128) -> Reading {
+fn read(entry: Entry, baseline: [Graded], canary: [Graded], bad: Direction) -> Reading {
   proved require is_best_first(baseline) and is_best_first(canary)
   require not baseline.is_empty() and not canary.is_empty()
   claim identical(result.entry, entry)
@@ -124,23 +93,16 @@ fn read(entry: Entry, baseline: [Graded], canary: [Graded], bad: Direction, best
   claim identical(result.canary, percentile(canary, entry.at).sample)
   claim if entry.tolerance is some(tolerance) {
     result.worse_count is some(count)
-      and count == count_over(
-        canary,
-        max(percentile(baseline, entry.at).badness, best),
-        fixed_point(tolerance),
-      )
+      and count
+        == count_over(canary, percentile(baseline, entry.at).badness, fixed_point(tolerance))
       and result.p_value == exceedance.p_value(race(entry.at, baseline.size, canary.size), count)
   } else {
     result.worse_count is none and result.p_value is none
   }
 
-  // A sample that's within the tolerance of the baseline's best is never counted. That best changes
-  // nothing unless it's worse than the percentile, as it can't be without glitches.
+  // A sample that's within the tolerance of the baseline's best is never counted.
   claim if entry.tolerance is some(tolerance) and result.worse_count is some(count) {
-    count <= count_over(canary, best, fixed_point(tolerance))
-      and if best == baseline[0].badness {
-        count == count_over(canary, percentile(baseline, entry.at).badness, fixed_point(tolerance))
-      }
+    count <= count_over(canary, baseline[0].badness, fixed_point(tolerance))
   }
 
   claim if entry.limit is some(limit) {
@@ -160,9 +122,7 @@ fn read(entry: Entry, baseline: [Graded], canary: [Graded], bad: Direction, best
   }
 
   if entry.tolerance is some(tolerance) {
-    // The baseline's percentile may be a glitch that's better than any valid sample. Counting from
-    // that would make a canary that's as good as the baseline's best look worse.
-    allowed = max(mark.badness, best) + fixed_point(tolerance)
+    allowed = mark.badness + fixed_point(tolerance)
     count = canary.count(it => it.badness > allowed)
     reading.worse_count = count
     reading.p_value = exceedance.p_value(race(entry.at, baseline.size, canary.size), count)
@@ -187,14 +147,13 @@ fn race(at: Percent, baseline_size: Size, canary_size: Size) -> Race {
   Race { baseline_size, place: place_of(at, baseline_size), canary_size }
 }
 
-// Making canary samples worse never raises an entry's p-value, or brings it back within its limit.
-// Nothing calls this, and it's here to be proved.
+// Making canary samples worse never raises an entry's p-value, or brings it back within its limit,
+// so long as they stay valid. Nothing calls this, and it's here to be proved.
 pub fn worse_canary_never_helps(
   entry: Entry,
   was: Samples,
   now: Samples,
   bad: Direction,
-  range: ValidRange?,
 ) -> ProofOnly<Bool> {
   require bad is not :either and now.canary.size == was.canary.size
   proved require identical(now.baseline, was.baseline)
@@ -204,22 +163,26 @@ pub fn worse_canary_never_helps(
 
   claim result
 
-  (before, after) = (measure([entry], was, bad, range)[0], measure([entry], now, bad, range)[0])
+  (before, after) = (measure([entry], was, bad)[0], measure([entry], now, bad)[0])
   (graded_was, graded_now) = (grade(was.canary, bad), grade(now.canary, bad))
   (sorted_was, sorted_now) = (best_first(was.canary, bad), best_first(now.canary, bad))
   baseline = best_first(was.baseline, bad)
-  best = best_valid(baseline, range)
-  mark = max(percentile(baseline, entry.at).badness, best)
+  mark = percentile(baseline, entry.at)
   prove every at, it in graded_was { it.badness <= graded_now[at].badness }
   (read_was, read_now) =
-    (read(entry, baseline, sorted_was, bad, best), read(entry, baseline, sorted_now, bad, best))
+    (read(entry, baseline, sorted_was, bad), read(entry, baseline, sorted_now, bad))
   prove identical(before, read_was) and identical(after, read_now)
   if entry.tolerance is some(tolerance) {
     margin = fixed_point(tolerance)
-    proof fewer_are_within(graded_was, graded_now, mark + margin)
-    prove count_over(graded_was, mark, margin) <= count_over(graded_now, mark, margin)
+    proof fewer_are_within(graded_was, graded_now, mark.badness + margin)
+    prove count_over(graded_was, mark.badness, margin)
+      <= count_over(graded_now, mark.badness, margin)
+    prove count_over(sorted_was, mark.badness, margin)
+      <= count_over(sorted_now, mark.badness, margin)
     if read_was.worse_count is some(lower) and read_now.worse_count is some(higher) {
       prove sorted_now.size == was.canary.size and sorted_was.size == was.canary.size
+      prove lower == count_over(sorted_was, mark.badness, margin)
+      prove higher == count_over(sorted_now, mark.badness, margin)
       prove lower <= higher <= was.canary.size
       sizes = race(entry.at, baseline.size, was.canary.size)
       proof exceedance.higher_count_is_no_likelier(sizes, lower, higher)

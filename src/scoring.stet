@@ -52,10 +52,7 @@ pub fn compare(metric: Metric, samples: Samples, entries: [Entry] = []) -> Compa
     and result.whole_p_value == rank_sum.p_value(valid, metric.bad_direction, metric.tolerance)
     and identical(result.baseline, summarize(valid.baseline, samples.baseline.size))
     and identical(result.canary, summarize(valid.canary, samples.canary.size))
-  claim identical(
-    result.readings,
-    percentiles.measure(entries, samples, metric.bad_direction, metric.valid_range),
-  )
+    and identical(result.readings, percentiles.measure(entries, valid, metric.bad_direction))
   claim result.whole_p_value is some(whole)
     and is_combination(result.p_value, [whole] + result.readings.filter_map(it => it.p_value))
 
@@ -71,12 +68,13 @@ pub fn compare(metric: Metric, samples: Samples, entries: [Entry] = []) -> Compa
     result.whole_p_value == rank_sum.p_value(samples, metric.bad_direction, metric.tolerance)
       and identical(result.baseline, summarize(samples.baseline, samples.baseline.size))
       and identical(result.canary, summarize(samples.canary, samples.canary.size))
+      and identical(result.readings, percentiles.measure(entries, samples, metric.bad_direction))
   }
 
   valid = glitches.leave_out(samples, metric.valid_range)
     else panic("an upload has a valid sample on each side")
   whole_p_value = rank_sum.p_value(valid, metric.bad_direction, metric.tolerance)
-  readings = percentiles.measure(entries, samples, metric.bad_direction, metric.valid_range)
+  readings = percentiles.measure(entries, valid, metric.bad_direction)
   Comparison {
     metric,
     baseline: summarize(valid.baseline, samples.baseline.size),

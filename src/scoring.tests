@@ -235,7 +235,7 @@ fn ranged_reading(entry: Entry, bad: Direction, baseline: [Int], canary: [Int]) 
   ]).readings[0]
 }
 
-test "a canary sample that gets worse never helps an entry, even as it crosses an end of the range" (
+test "a canary sample that gets worse never helps an entry, so long as it stays valid" (
   seed: u32,
   at: Percent,
 ) {
@@ -246,19 +246,24 @@ test "a canary sample that gets worse never helps an entry, even as it crosses a
   var canary = List.filled_by(1 + rng.below(12), _ => rng.below(41) - 20)
   var before = ranged_reading(entry, bad, baseline, canary + [0])
   for _ in 0..40 {
-    canary[rng.below(canary.size)] += sign * (1 + rng.below(10))
+    place = rng.below(canary.size)
+    was_valid = canary[place].abs() <= 10
+    canary[place] += sign * (1 + rng.below(10))
     after = ranged_reading(entry, bad, baseline, canary + [0])
-    expect after.p_value is some(new) and before.p_value is some(was) and new <= was
-    expect after.past_limit == true or before.past_limit == false
+    if was_valid == (canary[place].abs() <= 10) {
+      expect after.p_value is some(new) and before.p_value is some(was) and new <= was
+      expect after.past_limit == true or before.past_limit == false
+    }
+
     before = after
   }
 }
 
-test "an entry forgives a sample that's near the baseline's best, though its percentile is a glitch" {
+test "an entry forgives a sample that's near the baseline's best, however many glitches are better" {
   (bad, sign) = each((Direction.increase, 1), (Direction.decrease, -1))
-  baseline = (List.filled(7, -99) + [2, 5, 5]).map(it => it * sign)
+  baseline = (List.filled(7, -99) + [2, 2, 2, 5, 5]).map(it => it * sign)
   canary = [2, 3, 3, 4, 7].map(it => it * sign)
-  (at, shown, worse_count) = each((Percent(70), -99, 2), (Percent(80), 2, 2), (Percent(90), 5, 1))
+  (at, shown, worse_count) = each((Percent(50), 2, 2), (Percent(60), 2, 2), (Percent(61), 5, 1))
   reading = ranged_reading(Entry { at, tolerance: 1.0 }, bad, baseline, canary)
   expect reading.baseline == F64(shown * sign) and reading.worse_count == worse_count
 }

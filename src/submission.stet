@@ -82,7 +82,7 @@ pub fn Submission.uploads(self) -> List<Upload> {
   }
 
   // Each of a metric's tests would fail the worst canary at this plan's own level, even at Holm's
-  // strictest step. The rank-sum test has only the valid samples to do it with.
+  // strictest step. It has only the valid samples to do it with.
   claim if succeeds {
     every upload in result {
       glitches.leave_out(upload.samples, upload.metric.valid_range) is some(valid)
@@ -94,13 +94,13 @@ pub fn Submission.uploads(self) -> List<Upload> {
 
   claim if succeeds {
     every upload in result {
-      every entry in upload.entries {
-        if entry.tolerance is not none {
-          percentiles.p_value_of_worst_canary(entry.at, upload.samples) * test_count(upload)
-              * result.size
-            <= @thresholds.alpha
+      glitches.leave_out(upload.samples, upload.metric.valid_range) is some(valid)
+        and every entry in upload.entries {
+          if entry.tolerance is not none {
+            percentiles.p_value_of_worst_canary(entry.at, valid) * test_count(upload) * result.size
+              <= @thresholds.alpha
+          }
         }
-      }
     }
   }
 
@@ -167,8 +167,7 @@ fn has_enough_samples(upload: Upload, metric_count: Size, alpha: Alpha) -> Bool 
   whole = rank_sum.p_value_of_worst_canary(valid, upload.metric.bad_direction)
   whole * tests * metric_count <= alpha and upload.entries.all(entry => {
     entry.tolerance is none
-      or percentiles.p_value_of_worst_canary(entry.at, upload.samples) * tests * metric_count
-        <= alpha
+      or percentiles.p_value_of_worst_canary(entry.at, valid) * tests * metric_count <= alpha
   })
 }
 
