@@ -763,6 +763,28 @@ test "a metric with too few valid samples is refused" with scenarios {
   })
 }
 
+test "a side that's mostly glitches is refused, and one that's exactly half isn't" with scenarios {
+  with_server(() => {
+    ann = sign_up("ann")
+    (team, fives) = (new_team(ann), times(10, 5.0))
+    for (baseline, canary, side) in [
+      (span(101, 200), times(1, 150.0) + times(999, -1.0), "canary"),
+      (fives, fives + times(11, -1.0), "canary"),
+      (fives + times(11, -1.0), fives, "baseline"),
+    ] {
+      line = with_range(critical(:increase, 0.0, Samples { baseline, canary }), `{"min":0}`)
+      refused = ann.post("{team}/analyses", plan([line]))
+      expect refused.status() == 400 and refused.text_at("field") == "metrics[0].{side}"
+      expect refused.contains("most of its samples are glitches")
+    }
+
+    expect stored_rows("analyses").is_empty() and stored_rows("uploads").is_empty()
+    line = critical(:increase, 0.0, Samples { baseline: fives, canary: fives + times(10, -1.0) })
+    result = finished(ann, submit(ann, team, plan([with_range(line, `{"min":0}`)])))
+    expect outcome(result) == `"pass" 100.00 [] []` and sides(result) == "10 5 0, 10 5 10"
+  })
+}
+
 test "a bad range, or a sample that's no glitch either, is refused with its field" with scenarios {
   with_server(() => {
     ann = sign_up("ann")
