@@ -81,6 +81,15 @@ pub fn Submission.uploads(self) -> List<Upload> {
     every new in @metrics { has_sound_entries(new) }
   }
 
+  // No verdict rests on less than half of a side's samples.
+  claim if succeeds {
+    every upload in result {
+      glitches.leave_out(upload.samples, upload.metric.valid_range) is some(valid)
+        and 2 * valid.baseline.size >= upload.samples.baseline.size
+        and 2 * valid.canary.size >= upload.samples.canary.size
+    }
+  }
+
   // Each of a metric's tests would fail the worst canary at this plan's own level, even at Holm's
   // strictest step. It has only the valid samples to do it with.
   claim if succeeds {

@@ -127,3 +127,20 @@ test "glitches never make up for too few valid samples, whatever the metric's te
   padded.canary.grow_by(100, Sample(-1.0))
   expect refused_field(submission) == without
 }
+
+test "a plan is refused just if a side of some metric has more glitches than valid samples" {
+  (at, baseline_glitches, canary_glitches) =
+    (each(0, 2), each(0, 9, 10, 11, 500), each(0, 9, 10, 11, 500))
+  var submission = plan(3, 10)
+  edit glitchy = submission.metrics[at]
+  glitchy.valid_range = ValidRange { min: 0.0, max: 100.0 }
+  glitchy.baseline.append(List.filled_by(baseline_glitches, i => Sample([-1.0, 101.0][i % 2])))
+  glitchy.canary.append(List.filled_by(canary_glitches, i => Sample([101.0, -1.0][i % 2])))
+  if baseline_glitches > 10 {
+    expect refused_field(submission) == "metrics[{at}].baseline"
+  } else if canary_glitches > 10 {
+    expect refused_field(submission) == "metrics[{at}].canary"
+  } else {
+    expect refused_field(submission) is none
+  }
+}
