@@ -24,6 +24,7 @@
 - A metric's `valid_range` has a `min`, a `max` or both, and `min` can't be over `max`. A null range or end counts as left out.
 - A sample that's under `min` or over `max`, before any tolerance, is a glitch. One that's exactly at an end is valid.
 - The rank-sum test, the baseline's best sample, percentiles, each side's `count` and `median`, and the check for too few samples go by the valid samples. The limits on an upload go by all of them.
+- If a side has more glitches than valid samples, the upload gets 400, with a `field` such as `metrics[0].canary`. Exactly half is accepted. The baseline is checked first, and both come before that metric's check for too few samples.
 
 **The rank-sum test**
 - It's one-sided, and tests the canary, as the tolerance has moved it, against the baseline's valid samples as they were uploaded. For `either`, each direction is tested in its own way, and the smaller p-value is doubled.
@@ -51,7 +52,7 @@
 - A metric's samples are deleted once it's compared. Its counts of valid samples and glitches, its medians and its percentiles are kept.
 - A pending analysis shows the percentiles of the metrics compared so far, with `past_limit`, but nothing has failed until it finishes.
 - Scoring that's interrupted stays `pending`, and is tried again until it finishes.
-- An upgrade changes no figure that's been worked out. A pending analysis keeps the p-values of the metrics that were already compared, and the rest go by the new rules. A metric from before there were percentiles shows none, and its `p_value` as its `whole_p_value`. One from before there were ranges shows a null `valid_range` and 0 `glitches`.
+- An upgrade changes no figure that's been worked out. A pending analysis keeps the p-values of the metrics that were already compared, and the rest go by the new rules, even if its upload would now be refused. A metric from before there were percentiles shows none, and its `p_value` as its `whole_p_value`. One from before there were ranges shows a null `valid_range` and 0 `glitches`.
 - Metrics that are compared in quick succession may share one live event. The stream stays open after the verdict, until the watcher closes it or loses access.
 
 **Teams**

@@ -124,6 +124,8 @@ Without the range, the -1 would count as a reading, and as the baseline's best. 
 
 Every test, percentile and limit goes by the valid samples, as do `count` and `median`. An upload with too few of those gets 400.
 
+**At most half of a side's samples may be glitches.** With more, the upload gets 400, naming the side in a `field` such as `metrics[0].canary`, so a release that has stopped reporting can't pass on a few readings.
+
 **Make the range wide enough for the worst real value.** Nothing sees a sample that's outside it, not even a percentile's `limit`. So a `max` of 1000 ms hides the requests that took 2 seconds, and a canary that has them can pass a limit of 800.
 
 ## What's proved
@@ -134,6 +136,7 @@ The proofs are about calls that return, and take Stet's libraries, such as the s
 Each step is proved by itself. Reading the JSON, turning its numbers into decimals of 18 places, passing one step's answer to the next and writing the reply are only tested. So is working out each test's p-value, on which every verdict rests.
 - Tied samples share the average of their ranks, and the doubled ranks add up to exactly n(n+1).
 - An accepted plan's metrics, ranges, percentiles and samples are passed on unchanged. Its metrics' names differ, some metric has weight, no metric repeats a percentile, and one that's bad on `either` has none. That a good plan is accepted, and a bad range refused, is only tested.
+- In an accepted plan, at least half of each side's samples are valid. The check for that refuses no side that has half.
 - In an accepted plan, each test has enough samples to fail the worst possible canary at the plan's own `alpha`. Only the valid ones count. That canary's p-values are only tested.
 - A metric's tolerance never makes a canary sample count as better than the baseline's best, unless it really is better. A sample that's worse than a baseline sample by no more than the tolerance never counts as worse than it.
 - If the best baseline value that a sample starts on, passes or lands on is repeated, the sample stops there. Otherwise it's moved by exactly the tolerance, or as far as the baseline's best.

@@ -750,10 +750,17 @@ test "a metric with too few valid samples is refused" with scenarios {
     ann = sign_up("ann")
     team = new_team(ann)
     line = as_json(plain, Samples { baseline: span(1, 3), canary: span(4, 6) })
-    for range in [`{"min":2}`, `{"max":5}`, `{"max":3}`, `{"min":4}`, `{"min":7}`] {
+    for (range, field, reason) in [
+      (`{"min":2}`, "metrics[0]", "too few samples"),
+      (`{"max":5}`, "metrics[0]", "too few samples"),
+      (`{"max":4}`, "metrics[0].canary", "most of its samples are glitches"),
+      (`{"max":3}`, "metrics[0].canary", "most of its samples are glitches"),
+      (`{"min":4}`, "metrics[0].baseline", "most of its samples are glitches"),
+      (`{"min":7}`, "metrics[0].baseline", "most of its samples are glitches"),
+    ] {
       refused = ann.post("{team}/analyses", plan([with_range(line, range)]))
-      expect refused.status() == 400 and refused.contains("too few samples")
-      expect refused.text_at("field") == "metrics[0]"
+      expect refused.status() == 400 and refused.contains(reason)
+      expect refused.text_at("field") == field
     }
 
     expect stored_rows("analyses").is_empty() and stored_rows("uploads").is_empty()

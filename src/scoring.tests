@@ -222,6 +222,18 @@ test "a glitch changes nothing but its side's number of glitches" (seed: u32, ba
   }
 }
 
+test "a metric that was stored with mostly glitches is still compared, by its valid samples" {
+  ranged = Metric { ..metric("m", 1), valid_range: ValidRange { min: 0.0 } }
+  samples = Samples {
+    baseline: one_to(39),
+    canary: List.filled(999, Sample(-1.0)) + [Sample(100.0)],
+  }
+
+  comparison = compare(ranged, samples, [Entry { at: 100, tolerance: 0.0 }])
+  expect comparison.canary == Summary { count: 1, median: 100.0, glitches: 999 }
+  expect comparison.p_value == 0.05
+}
+
 // Compares a metric whose valid samples are from -10 to 10, and returns its one entry's reading.
 fn ranged_reading(entry: Entry, bad: Direction, baseline: [Int], canary: [Int]) -> Reading {
   valid_range = ValidRange { min: -10.0, max: 10.0 }

@@ -120,6 +120,10 @@ pub fn Submission.uploads(self) -> List<Upload> {
 
   var uploads = List<Upload>(), names = Set<Text>()
   for at, new in @metrics {
+    invariant every upload in uploads {
+      has_enough_samples(upload, @metrics.size, @thresholds.alpha)
+    }
+
     NewMetric { name, weight, bad_direction, tolerance, critical, baseline, canary, .. } = new
     if names.has(name) {
       fail refusal("metrics[{at}].name", "two metrics have the same name")
@@ -127,6 +131,8 @@ pub fn Submission.uploads(self) -> List<Upload> {
 
     names.add(name)
     check_entries(new, at)
+    check_glitches(baseline, new.valid_range, at, "baseline")
+    check_glitches(canary, new.valid_range, at, "canary")
 
     // Such a test could pass however bad the canary was, even if its metric is critical.
     metric = Metric {
@@ -170,9 +176,23 @@ fn check_entries(new: NewMetric, at: Int) {
   }
 }
 
+// A side that has all but stopped reporting could pass on the few readings that it has left.
+fn check_glitches(samples: [Sample], range: ValidRange?, at: Int, side: Literal) {
+  claim succeeds == (2 * samples.filter(it => glitches.is_valid(it, range)).size >= samples.size)
+
+  valid_count = samples.count(sample => glitches.is_valid(sample, range))
+  if samples.size - valid_count > valid_count {
+    fail refusal(
+      "metrics[{at}].{side}",
+      "a metric's {side} can't be judged, since most of its samples are glitches",
+    )
+  }
+}
+
 fn has_enough_samples(upload: Upload, metric_count: Size, alpha: Alpha) -> Bool {
   tests = 1 + upload.entries.count(entry => entry.tolerance is not none)
-  valid = glitches.leave_out(upload.samples, upload.metric.valid_range) else return false
+  valid = glitches.leave_out(upload.samples, upload.metric.valid_range)
+    else panic("at least half of each side is valid")
   whole = rank_sum.p_value_of_worst_canary(valid, upload.metric.bad_direction)
   whole * tests * metric_count <= alpha and upload.entries.all(entry => {
     entry.tolerance is none

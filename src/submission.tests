@@ -109,7 +109,8 @@ test "a plan is accepted just if an entry's test could fail the worst canary by 
 test "glitches count toward an upload's million samples" {
   var submission = plan(1, 10)
   submission.metrics[0].valid_range = ValidRange { min: 0.0 }
-  submission.metrics[0].canary.grow_by(999_980, Sample(-1.0))
+  submission.metrics[0].canary.grow_by(499_990, Sample(1.0))
+  submission.metrics[0].canary.grow_by(499_990, Sample(-1.0))
   expect refused_field(submission) is none
   submission.metrics[0].baseline.push(-1.0)
   expect refused_field(submission) == "metrics"
@@ -123,8 +124,8 @@ test "glitches never make up for too few valid samples, whatever the metric's te
 
   edit padded = submission.metrics[0]
   padded.valid_range = ValidRange { min: 0.0 }
-  padded.baseline.grow_by(100, Sample(-1.0))
-  padded.canary.grow_by(100, Sample(-1.0))
+  padded.baseline.grow_by(padded.baseline.size, Sample(-1.0))
+  padded.canary.grow_by(padded.canary.size, Sample(-1.0))
   expect refused_field(submission) == without
 }
 
