@@ -668,6 +668,45 @@ test "a metric with several tests takes one place in Holm's order" with scenario
   })
 }
 
+test "strays beside a few common values don't turn a small canary's verdict" with scenarios {
+  with_server(() => {
+    ann = sign_up("ann")
+    (baseline, canary, steady_count, true_p_value, expected) = each(
+      (
+        times(1740, 0.0) + times(1200, 1.0) + span(2, 61),
+        times(4, 1.0) + times(1, 100.0),
+        49,
+        0.000317290,
+        `"fail" 98.00 ["x"] ["x"]`,
+      ),
+      (
+        times(314, 1000.0) + times(685, 2000.0) + span(1, 10) + span(1001, 1040) + span(2001, 2003),
+        times(2, 1000.0) + times(10, 2000.0) + times(1, 1500.0) + times(1, 2999.0),
+        0,
+        0.040288,
+        `"fail" 0.00 ["x"] ["x"]`,
+      ),
+      (
+        times(798, 1000.0) + times(641, 2000.0) + span(1, 20) + span(1001, 1040) + span(2001, 2010),
+        times(2, 1000.0) + times(6, 2000.0),
+        0,
+        0.071607,
+        `"pass" 100.00 [] []`,
+      ),
+    )
+
+    steady = List.filled_by(steady_count, at => {
+      as_json(Metric { ..plain, name: "steady {at}" }, burst(10, 5.0, 0, 5.0))
+    })
+
+    body = plan([critical(:increase, 0.0, Samples { baseline, canary })] + steady)
+    result = finished(ann, submit(ann, new_team(ann), body))
+    expect outcome(result) == expected
+    expect result.json_at("metrics.0.p_value").to_float() is some(shown)
+      and (shown - true_p_value).abs() <= true_p_value / 10.0
+  })
+}
+
 // `line` is a metric's JSON, and `range` is that of its `valid_range`.
 fn with_range(line: Str, range: Str) -> Text {
   line.replace(`"baseline"`, "\"valid_range\":{range},\"baseline\"")
