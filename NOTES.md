@@ -30,7 +30,7 @@
 - It's one-sided, and tests the canary, as the tolerance has moved it, against the baseline's valid samples as they were uploaded. For `either`, each direction is tested in its own way, and the smaller p-value is doubled.
 - The baseline's best sample is its lowest valid one for `increase`, and its highest for `decrease`. A canary sample that's already better isn't moved. No tolerance applies to a median.
 - The p-value is exact, as the share of all splits of the pooled samples that are at least as bad, if the two sides don't overlap or the splits can be counted in about a millisecond. They can with up to ten samples on each side, usually with up to 20, and often with many more that are mostly tied.
-- Otherwise it's estimated by the saddlepoint method, which allows for ties. It can differ a lot from a statistics package's normal approximation, which is far from the true chance when one side is small or most samples tie.
+- Otherwise it's estimated, in a way that allows for ties. Where one side is small and the other has a few common values and some strays, a true p-value from 0.0001 to 0.1 has to be met within a factor of 1.4. An estimate can differ a lot from a statistics package's normal approximation, which is far from the true chance when one side is small or most samples tie.
 
 **Percentiles**
 - A metric has up to five entries, each at a different `at`, from 50 to 100 with up to two decimal places. Each has a `tolerance`, a `limit` or both, and a null counts as left out. A metric that's bad on `either` has none.

@@ -69,3 +69,15 @@ test "with a small side, a few common values and some strays, it's near the true
     }
   }
 }
+
+test "whatever the ranks and the target, the estimate is a chance" (
+  values: List<u8>,
+  tied: u8,
+  count: u8,
+  shortfall: u16,
+) {
+  pool = values.map(value => i128(value % 16)) + List.filled(2 + Int(tied), i128(7))
+  (ascending, drawn) = (ranks.doubled_ranks(pool).sorted(), 1 + Int(count) % (pool.size - 1))
+  target = ascending.last_items(drawn).sum() + 1 - Int(shortfall)
+  expect 0.0 <= chance_of_reaching(ascending, drawn, target) <= 1.0 + 1e-12
+}

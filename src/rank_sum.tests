@@ -221,7 +221,7 @@ test "beside a steady baseline, a tolerance only clears the samples that are wit
   expect p_of(baseline, canary, bad, F64(tolerance)) == p_of(baseline, cleared, bad)
 }
 
-test "where a baseline repeats each of its values, a tolerance under their spacing changes nothing" (
+test "if a baseline repeats each of its values, a tolerance under their spacing changes nothing" (
   seed: u32,
   bad: Direction,
 ) {
@@ -369,7 +369,7 @@ test "ties neither raise a false alarm nor hide a regression" {
 
 // These are too many to count in the usual steps, so this allows more.
 test "where it approximates an alarm on an error count, it's within half as much again of the true chance" {
-  var rng = random.new(1), approximated = 0
+  var rng = random.new(1), alarms = 0
   (baseline_size, canary_size) = each((300, 30), (1000, 20), (500, 50))
   for _ in 0..40 {
     percent = 5 + rng.below(10)
@@ -381,11 +381,12 @@ test "where it approximates an alarm on an error count, it's within half as much
     found = F64(p_value(samples, :increase, 0.0))
     if found > 0.05 { continue }
     counted = F64(p_value(samples, :increase, 0.0, max_steps: 1 << 40))
-    expect found / 1.5 <= counted <= found * 1.5
-    if counted != found { approximated += 1 }
+    estimated = F64(p_value(samples, :increase, 0.0, max_steps: 0))
+    expect found / 1.5 <= counted <= found * 1.5 and estimated / 1.5 <= counted <= estimated * 1.5
+    alarms += 1
   }
 
-  expect approximated > 0
+  expect alarms > 0
 }
 
 fn errors(edit rng: random.Rng, count: Int, percent: Int) -> List<F64> {
@@ -434,6 +435,6 @@ test "whatever the samples' shape, the approximation is near the true chance, ho
     samples = any_samples(edit rng, shape, sizes)
     counted = F64(p_value(samples, :increase, 0.0, max_steps: 1 << 40))
     found = F64(p_value(samples, :increase, 0.0, max_steps: 0))
-    expect counted / 1.5 - 1e-12 <= found <= counted * 3.0 + 1e-12
+    expect counted / 1.4 - 1e-12 <= found <= counted * 1.4 + 1e-12
   }
 }

@@ -143,4 +143,4 @@ fn solve(from: F64, to: F64, f: fn(F64) -> (F64, F64)) -> F64 {
   x
 }
 
-fn normal_tail(z: F64) -> F64 { (z / 2.0.sqrt()).erfc() / 2.0 }
+pub fn normal_tail(z: F64) -> F64 { (z / 2.0.sqrt()).erfc() / 2.0 }

@@ -271,7 +271,7 @@ test "a canary sample that gets worse never helps an entry, so long as it stays 
   }
 }
 
-test "an entry forgives a sample that's near the baseline's best, however many glitches are better" {
+test "an entry forgives a sample near the baseline's best, however many glitches are better" {
   (bad, sign) = each((Direction.increase, 1), (Direction.decrease, -1))
   baseline = (List.filled(7, -99) + [2, 2, 2, 5, 5]).map(it => it * sign)
   canary = [2, 3, 3, 4, 7].map(it => it * sign)

@@ -53,7 +53,7 @@ pub fn chance_of_reaching(ascending: [Int], count: Int, target: Int, max_steps: 
 // A draw of `wanted` takes some of the `tied` ranks and some of the `rest`. Returns the chance of
 // each number that it can take from the tie, from `fewest` up. Each is worked out from its
 // neighbor, starting at the likeliest so that none overflows.
-fn shares(tied: Int, rest: Int, wanted: Int, fewest: Int, choices: Int) -> List<F64> {
+pub fn shares(tied: Int, rest: Int, wanted: Int, fewest: Int, choices: Int) -> List<F64> {
   rises = List.filled_by(choices - 1, extra => {
     (taken, left) = (fewest + extra, wanted - fewest - extra)
     F64((tied - taken) * left) / F64((taken + 1) * (rest - left + 1))
