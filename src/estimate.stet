@@ -1,6 +1,6 @@
 // Estimates the distribution of a rank sum, where splits.stet would take too long to count it.
 import ./lumps
-import ./saddlepoint { Draw, Group }
+import ./saddlepoint
 
 // Returns about the chance that `count` of these ranks, drawn at random, reach `target` in all.
 pub fn chance_of_reaching(ascending: [Int], count: Int, target: Int) -> F64 {
@@ -14,8 +14,7 @@ pub fn chance_of_reaching(ascending: [Int], count: Int, target: Int) -> F64 {
 
 fn chance_for_smaller_side(ascending: [Int], count: Int, target: Int) -> F64 {
   if is_lumpy(ascending, count) { return lumps.chance_of_reaching(ascending, count, target) }
-  pool = Group(ascending)
-  saddlepoint.chance_of_reaching([Draw { group: pool, count }], target)
+  saddlepoint.chance_of_reaching(ascending, count, target)
 }
 
 // The sums blur into a smooth curve if no tie has a twentieth of the ranks, or if a draw takes over

@@ -2,71 +2,49 @@
 // target. The normal curve can be out by a factor of millions in the tail. This stays close there,
 // since it first tilts the draw toward the high ranks until the target is its mean.
 import math { tau }
-import ./splits { running_totals }
 
-// Neighboring ranks that are treated as one. Its depth is how far they lie under the group's top.
+// Neighboring ranks that are treated as one. Its depth is how far they lie under the top rank.
 data Band { depth: F64, size: F64 }
 
-// Some ranks to draw from. `step` is the least that two of them differ by, or none if they all tie.
-pub type Group {
-  pub readonly size: Int,
-  top: Int,
-  lowest_sums: List<Int>,
-  step: Int?,
-  bands: List<Band>,
-}
-
-pub fn Group.new(ascending: [Int]) -> Group {
-  var step: Int? = none
-  for at in 1..ascending.size {
-    gap = ascending[at] - ascending[at - 1]
-    if gap > 0 { step = min(gap, step else gap) }
-  }
-
-  // The tail depends on the top ranks, so those are kept apart, and the bands widen further down.
-  // A million ranks make under 1,000 of them.
-  top = ascending.last() else 0
-  bands = ascending
-    .map(rank => F64(top - rank))
+// The tail depends on the top ranks, so those are kept apart, and the bands widen further down. A
+// million ranks make under 1,000 of them.
+fn bands_of(ascending: [Int]) -> List<Band> {
+  ascending
+    .map(rank => F64(ascending[ascending.size - 1] - rank))
     .chunks_by(depth => (64.0 * depth.log1p()).floor())
     .map(band => Band { depth: band.sum() / F64(band.size), size: F64(band.size) })
-  Group { size: ascending.size, top, lowest_sums: running_totals(ascending), step, bands }
 }
 
-pub data Draw { group: read Group, count: Int } where 0 <= count <= group.size
-
-pub fn Draw.least(self) -> Int { @group.lowest_sums[@count] }
-
-pub fn Draw.most(self) -> Int {
-  @group.lowest_sums[@group.size] - @group.lowest_sums[@group.size - @count]
+// Returns the least that two of these ranks differ by, apart from ties.
+fn least_gap(ascending: [Int]) -> Int {
+  gaps = List.filled_by(ascending.size - 1, at => ascending[at + 1] - ascending[at])
+  gaps.filter(gap => gap > 0).min() else panic("the ranks don't all tie")
 }
 
-// Returns about the chance that these draws, each from its own group, add up to `target` or more.
-pub fn chance_of_reaching(draws: [Draw], target: Int) -> F64 {
-  if draws.sum(draw => draw.least()) >= target { return 1.0 }
-  if draws.sum(draw => draw.most()) < target { return 0.0 }
+// Returns about the chance that `count` of these ranks, drawn at random, reach `target` in all.
+pub fn chance_of_reaching(ascending: [Int], count: Int, target: Int) -> F64 {
+  require 0 <= count <= ascending.size
 
-  open = draws.filter(draw => draw.least() < draw.most())
-  step = F64(open.filter_map(draw => draw.group.step).min() else panic("an open draw can vary"))
+  if ascending.first_items(count).sum() >= target { return 1.0 }
+  if ascending.last_items(count).sum() < target { return 0.0 }
 
-  // The target is reached if the open draws' depths add up to less than this. Half of a step is the
+  // The target is reached if the draw's depths add up to less than this. Half of a step is the
   // continuity correction.
-  spare = draws.sum(draw => draw.most()) - target
-  least_depth = open.sum(draw => draw.count * draw.group.top - draw.most())
-  allowed = F64(least_depth + spare) + step / 2.0
+  (bands, step) = (bands_of(ascending), F64(least_gap(ascending)))
+  allowed = F64(count * ascending[ascending.size - 1] - target) + step / 2.0
 
   // The formula below divides by 0 at the mean, where the normal curve is good enough.
-  level = tilted(open, 0.0)
+  level = tilted(bands, F64(count), 0.0)
   z = (level.mean - allowed) / level.variance.sqrt()
   if z < 0.05 { return normal_tail(z) }
 
   // No target needs a steeper tilt than this, which makes each step down e^40 times less likely.
   slope = solve(0.0, 40.0 / step, slope => {
-    trial = tilted(open, slope)
+    trial = tilted(bands, F64(count), slope)
     (allowed - trial.mean, trial.variance)
   })
 
-  saddle = tilted(open, slope)
+  saddle = tilted(bands, F64(count), slope)
   rate = level.ln_weight - saddle.ln_weight - slope * allowed
   count_ratio = saddle.chance_of_count / level.chance_of_count
   w = (2.0 * rate).sqrt()
@@ -80,17 +58,7 @@ pub fn chance_of_reaching(draws: [Draw], target: Int) -> F64 {
 // each unit of depth. The mean and the variance are of the depths' sum, given the right count.
 data Tilted { ln_weight: F64, mean: F64, variance: F64, chance_of_count: F64 }
 
-fn tilted(draws: [Draw], slope: F64) -> Tilted {
-  parts = draws.map(draw => tilt_one(draw.group.bands, F64(draw.count), slope))
-  Tilted {
-    ln_weight: parts.sum(part => part.ln_weight),
-    mean: parts.sum(part => part.mean),
-    variance: parts.sum(part => part.variance),
-    chance_of_count: parts.sum(part => part.chance_of_count.ln()).exp(),
-  }
-}
-
-fn tilt_one(bands: [Band], count: F64, slope: F64) -> Tilted {
+fn tilted(bands: [Band], count: F64, slope: F64) -> Tilted {
   // Find the log odds at the top that make the coins take `count` ranks on average.
   even = (count / (bands.sum(band => band.size) - count)).ln()
   top = solve(even, even + slope * bands[0].depth, trial => {

@@ -84,7 +84,5 @@ pub fn running_totals(numbers: [Int]) -> List<Int> {
   totals
 }
 
-// These two are only for estimates. With a million samples, a chance from them has 9 good digits.
-pub fn ln_choose(n: Int, k: Int) -> F64 { ln_factorial(n) - ln_factorial(k) - ln_factorial(n - k) }
-
+// This is only for estimates. With a million samples, a chance from it has 9 good digits.
 pub fn ln_factorial(n: Int) -> F64 { F64(n + 1).ln_gamma() }
