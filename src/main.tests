@@ -188,6 +188,21 @@ fn finished(client: TestClient, path: Str) -> Reply {
   client.get(path)
 }
 
+test "the last member can't leave, however soon after the other deletes their account"
+    with scenarios {
+  with_server(() => {
+    (ann, bo) = (sign_up("ann"), sign_up("bo"))
+    team = new_team(ann)
+    seat = add_member(ann, team, "bo")
+    path = submit(bo, team, marginal_plan())
+    expect ann.delete("/me").status() == 204
+    expect bo.delete(seat).status() == 409
+    expect bo.get(path).status() == 200
+    wait(1s)
+    expect bo.get(path).status() == 200
+  })
+}
+
 test "an analysis is scored in the background, and its samples aren't kept" with scenarios {
   with_server(() => {
     ann = sign_up("ann")
