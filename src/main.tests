@@ -203,6 +203,57 @@ test "the last member can't leave, however soon after the other deletes their ac
   })
 }
 
+test "however its members go, a team lasts until the last of them deletes their account"
+    with scenarios {
+  with_server(() => {
+    names = ["ann", "bo", "cy"]
+    people = names.map(sign_up)
+    team = new_team(people[0])
+    for name in names[1..] { _ = add_member(people[0], team, name) }
+    seats = names.map(name => "{team}/members/{id_of(name)}")
+
+    // With no pause, each in turn deletes their account or leaves.
+    var is_kept = false
+    for at, person in people {
+      if each(true, false) {
+        expect person.delete("/me").status() == 204
+      } else {
+        is_kept = at == 2
+        expect person.delete(seats[at]).status() == if is_kept { 409 } else { 204 }
+      }
+    }
+
+    wait(1m)
+    expect stored_rows("teams").size == Int(is_kept)
+    if is_kept {
+      expect people[2].get("{team}/members").int_at("members.size") == 1
+    }
+  })
+}
+
+test "when two members leave as a third deletes their account, at most one is refused, and stays"
+    with scenarios {
+  with_server(() => {
+    (ann, bo, cy) = (sign_up("ann"), sign_up("bo"), sign_up("cy"))
+    team = new_team(ann)
+    (bo_seat, cy_seat) = (add_member(ann, team, "bo"), add_member(ann, team, "cy"))
+    statuses = simulate(only: [], () => {
+      tasks.all(
+        () => ann.delete("/me").status(),
+        () => bo.delete(bo_seat).status(),
+        () => cy.delete(cy_seat).status(),
+      )
+    })
+
+    // Both can leave only if Ann's account is still there.
+    expect statuses is (204, 204, 204) | (204, 204, 409) | (204, 409, 204)
+    wait(1m)
+    for (person, status) in [(bo, statuses.1), (cy, statuses.2)] {
+      expect person.get("{team}/analyses").status() == if status == 409 { 200 } else { 404 }
+    }
+  })
+}
+
 test "an analysis is scored in the background, and its samples aren't kept" with scenarios {
   with_server(() => {
     ann = sign_up("ann")

@@ -72,6 +72,9 @@ pub fn State.is_member(self, member: Str, team: Str) -> Bool {
   @teams.all_with_key(it => it.member, member).from(team).through(team).count() > 0
 }
 
+// A deleted account stays in its teams' rows for a moment, until `leave_one_team` gets to them.
+pub fn has_account(tx: Tx, member: Str) -> Bool { tx.members.get(member) is not none }
+
 pub fn State.add_uploads(edit self, team: Str, id: Str, uploads: [Upload]) {
   for position, upload in uploads {
     invariant every key: (Text, Text, Int) {
@@ -146,6 +149,16 @@ pub State is saved_state.Stored {
     })
 
     tx.guard_rule("only its members can change a team", only_members)
+
+    keeps_a_member = teams.all_changes(before.teams, (id, old_team, new_team) => {
+      was = old_team?.read(private_rows.read_as(id)) else return true
+      now = new_team?.read(private_rows.read_as(id)) else return true
+      now.erase_at is not none
+        or now.members.any(member => has_account(tx, member))
+        or not was.members.any(member => has_account(tx, member))
+    })
+
+    tx.guard_rule("a team's last member can't leave it", keeps_a_member)
 
     only_its_team = analyses.all_changes(
       before.analyses,

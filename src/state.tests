@@ -1,5 +1,6 @@
 // These tests break each rule in `State.rules` on purpose. The routes never do, so nothing else
 // would notice if a rule were weakened or removed.
+import server/members
 import ./rank_sum { Sample, Samples }
 import ./scoring { Metric, Thresholds }
 
@@ -84,6 +85,28 @@ test "a deleted team can only be erased, and only in the background" {
   if is_revived { put_team(edit after, "red", "ann") } else { after.teams.remove("red") }
   saved_state.run_rules(before, after, edit tx)
   expect (tx.broken_rule is none) == (user_id == scorer and not is_revived)
+}
+
+test "a team's last member can't leave it, though a deleted account is still in its row" {
+  var tx = saved_state.fake_tx("", Moment.epoch())
+  ann = members.add_account(edit tx, "ann", members.no_password(), database).id
+  bo = members.add_account(edit tx, "bo", members.no_password(), database).id
+  saved_state.act_as(edit tx, ann)
+  team = Team { name: "Team", creator: ann, members: [ann, bo, "deleted"] }
+  var before = State {}, after = State {}
+  before.teams.put("red", Private("red", team))
+
+  rule = "a team's last member can't leave it"
+  (left, expected) = each<(Team, Text?)>(
+    (Team { ..team, members: [bo, "deleted"] }, none),
+    (Team { ..team, members: ["deleted"] }, rule),
+    (Team { ..team, members: [] }, rule),
+    (Team { ..team, members: [], erase_at: Moment.epoch() }, none),
+  )
+
+  after.teams.put("red", Private("red", left))
+  saved_state.run_rules(before, after, edit tx)
+  expect tx.broken_rule.map(broken => "{broken.text()}") == expected
 }
 
 test "only its team can change an analysis" {
