@@ -18,6 +18,7 @@
 15. In an accepted upload, glitches change no figure but `glitches`, and no verdict.
 16. Each side's `count` and `glitches` add up to the number of samples uploaded.
 17. A plan with no range is judged by all of its samples.
+18. A team's last member can never leave it, whoever has just deleted their account.
 
 ## Other rules
 **Glitches**
@@ -58,7 +59,7 @@
 **Teams**
 - Anyone who can reach the service may sign up and create a team, since it's for one company's own engineers. Someone else's team or analysis gets 404.
 - Teams have no roles. Any member may add or remove members and keys, and delete analyses or the team. They may add any account by its id, without asking.
-- The last member can't leave, but can delete the team. Deleting an account deletes the teams that it was alone in.
+- The last member can't leave (409), but can delete the team. Deleting an account deletes the teams that it was alone in.
 - Deleting a team ends everyone's access at once. Its analyses are erased in the background, within seconds.
 - When a member leaves a team, the keys that they created for it are revoked. Deleting their account does that a moment after the reply.
 - Ten minutes after logging in, creating a key or deleting the account needs the `password` too.

@@ -167,6 +167,7 @@ Each step is proved by itself. Reading the JSON, turning its numbers into decima
 
 ## What's checked at every save
 - Only its members can change a team, and a deleted one can't be brought back. Only its members, its keys and the workers can change its analyses, and only the workers can edit one.
+- A team that isn't being deleted never loses the last of its members who has an account.
 - A stored upload is never edited.
 - When a team's analyses change, it has at least as many jobs as it has analyses pending. A job can't end while its analysis has a metric to compare. That each job is for the right analysis is only tested.
 - The limits of 10,000 analyses and 100 teams.

@@ -10,7 +10,7 @@ import server/verbs { Verbs }
 import ./access { Viewer }
 import ./paging { Wanted }
 import ./pipeline_keys
-import ./state { database, scorer, State, Team, TeamName }
+import ./state { database, has_account, scorer, State, Team, TeamName }
 
 const max_members = 1000
 
@@ -125,7 +125,7 @@ fn remove_member(caller: SignedIn<Text>, request: Request, team: Str, member: St
     viewer = access.writer_for(state, tx, team)
     row = viewer.open(state.teams.get(team))
     if not state.is_member(member, team) { fail error.not_found() }
-    if row.members.size == 1 {
+    if not row.members.any(other => other != member and has_account(tx, other)) {
       fail error.conflict("the last member can only delete the team")
     }
 
