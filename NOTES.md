@@ -24,12 +24,14 @@
 **Glitches**
 - A metric's `valid_range` has a `min`, a `max` or both, and `min` can't be over `max`. A null range or end counts as left out.
 - A sample that's under `min` or over `max`, before any tolerance, is a glitch. One that's exactly at an end is valid.
+- A metric is accepted even if its tolerance is wider than its range, so that it can never fail.
 - The rank-sum test, the baseline's best sample, percentiles, each side's `count` and `median`, and the check for too few samples go by the valid samples. The limits on an upload go by all of them.
 - If a side has more glitches than valid samples, the upload gets 400, with a `field` such as `metrics[0].canary`. Exactly half is accepted. The baseline is checked first, and both come before that metric's check for too few samples.
 
 **The rank-sum test**
-- It's one-sided, and tests the canary, as the tolerance has moved it, against the baseline's valid samples as they were uploaded. For `either`, each direction is tested in its own way, and the smaller p-value is doubled.
+- It's one-sided, and tests the canary, as the tolerance has moved it, against the baseline's valid samples as they were uploaded. For `either`, each direction is tested in its own way, and the smaller p-value is doubled. So a canary that moves both ways at once can pass.
 - The baseline's best sample is its lowest valid one for `increase`, and its highest for `decrease`. A canary sample that's already better isn't moved. No tolerance applies to a median.
+- Where samples tie, making one canary sample worse can raise the p-value, and turn `fail` into `pass`.
 - The p-value is exact, as the share of all splits of the pooled samples that are at least as bad, if the two sides don't overlap or the splits can be counted in about a millisecond. They can with up to ten samples on each side, usually with up to 20, and often with many more that are mostly tied.
 - Otherwise it's estimated, in a way that allows for ties. Where one side is small and the other has a few common values and some strays, a true p-value from 0.0001 to 0.1 has to be met within a factor of 1.4. An estimate can differ a lot from a statistics package's normal approximation, which is far from the true chance when one side is small or most samples tie.
 
@@ -41,7 +43,7 @@
 
 **Scoring**
 - A metric's p-value is the smallest of its tests' rounded p-values, times the number of its tests, and at most 1. Its weight counts once.
-- Samples, glitches included, and limits, tolerances and a range's ends lie within ±1e18. They're compared as decimals, exactly as written up to 15 significant digits, and digits past the 18th decimal place are dropped.
+- Samples, glitches included, and limits, tolerances and a range's ends lie within ±1e18. They're compared as decimals, exactly as written up to 15 significant digits, and digits past the 18th decimal place are dropped. So a `min` of 1e-300 is 0.
 - P-values are rounded down to 12 places before they're adjusted, unless they're within a float's error of the next place. So 1/60 among three metrics is adjusted to 0.049999999998, and a metric that's over `alpha` by less than 0.0000000002 for each of its tests may fail too. `alpha` is from 0.000001 to 0.5.
 - "The order the metrics were tested" is Holm's: smallest p-value first, with ties in the plan's order. A finished analysis lists its metrics that way. A pending one lists those compared so far in the plan's order, with no adjusted p-value yet.
 - A weight is from 0 to 1,000,000, with up to four decimal places, and some metric has to have one above 0. A critical metric with no weight still vetoes.
@@ -50,6 +52,7 @@
 
 **Analyses**
 - Retrying an upload with the same `Idempotency-Key` gets the first reply, even if that analysis has since been deleted. A key is remembered for a day.
+- An `Idempotency-Key` goes by the caller, so a retry with another of the team's keys makes a second analysis. A member who has since been removed from any team gets 409 `already_done` in place of the first reply.
 - A metric's samples are deleted once it's compared. Its counts of valid samples and glitches, its medians and its percentiles are kept.
 - A pending analysis shows the percentiles of the metrics compared so far, with `past_limit`, but nothing has failed until it finishes.
 - Scoring that's interrupted stays `pending`, and is tried again until it finishes.
@@ -67,5 +70,5 @@
 **Limits**
 - Limits and turns on the workers go by team, so an account with many teams gets a share for each.
 - An upload has at most 200 metrics, 1,000,000 samples and 32 MiB. A name has at most 200 bytes.
-- A team has at most 50 analyses pending (429), and 10,000 in all, 1,000 members and 100 keys (409). Nothing is deleted to make room but revoked keys.
+- A team has at most 50 analyses pending (429), and 10,000 in all, 1,000 members and 100 keys (409). Nothing is deleted to make room but revoked keys. On a busy server, a deleted analysis counts as pending for a few more seconds.
 - At most 100 teams that one account created can exist at a time (409).
