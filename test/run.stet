@@ -56,6 +56,29 @@ fn largest_plan(metric_count: Int, has_percentiles: Bool, has_range: Bool) -> Te
   "\{\"release\":\"v1\",\"metrics\":[{metrics.join(",")}]}"
 }
 
+// Returns a plan that's as large, and whose p-values take longest to estimate. Its canaries are
+// small, and its baselines have a few common values and some strays. Only the first regresses.
+fn lumpy_plan() -> Text {
+  var rng = random.new(1)
+  metrics = List.filled_by(200, at => {
+    all = List.filled_by(max_samples / 200, _ => {
+      if rng.below(20) == 0 { 5.0 * rng.float() } else { F64(rng.below(5)) }
+    })
+
+    json.object()
+      .put("name", "metric {at}")
+      .put("weight", 1)
+      .put("bad_direction", "either")
+      .put("tolerance", 0)
+      .put("critical", true)
+      .put("baseline", all[40..])
+      .put("canary", all[..40].map(sample => if at == 0 { sample + 2.0 } else { sample }))
+      .finish()
+  })
+
+  "\{\"release\":\"v1\",\"metrics\":[{metrics.join(",")}]}"
+}
+
 fn wait_for_verdict(api: web.Client, team: Str, id: Str) -> Result {
   for _ in 0..600 {
     result = api.get_json<Result>("/teams/{team}/analyses/{id}")
@@ -76,15 +99,15 @@ fn main() {
   key = api.post_json<Key>("/teams/{team}/keys", `{"label":"pipeline"}`).key
   api.auth = web.bearer_from_secret(copy key, url)
 
-  for (metric_count, has_percentiles, has_range) in [
-    (1, false, false),
-    (200, false, false),
-    (1, true, false),
-    (200, true, false),
-    (1, true, true),
-    (200, false, true),
+  for plan in [
+    largest_plan(1, has_percentiles: false, has_range: false),
+    largest_plan(200, has_percentiles: false, has_range: false),
+    largest_plan(1, has_percentiles: true, has_range: false),
+    largest_plan(200, has_percentiles: true, has_range: false),
+    largest_plan(1, has_percentiles: true, has_range: true),
+    largest_plan(200, has_percentiles: false, has_range: true),
+    lumpy_plan(),
   ] {
-    plan = largest_plan(metric_count, has_percentiles, has_range)
     id = api.post_json<Created>("/teams/{team}/analyses", plan).id
 
     // Scoring has hardly begun, so this shows that the job is really on the disk.
