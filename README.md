@@ -176,7 +176,7 @@ Each step is proved by itself. Reading the JSON, turning its numbers into decima
 - The exact p-values, against published examples and a plain count of all splits: every case of up to eight samples, random ones of up to ten a side, and small canaries beside large baselines that have three values.
 - That rounding never lets a metric with an exact p-value pass, against counts in whole numbers for up to 100,000 samples, and with a metric exactly at `alpha` in a plan of every size.
 - The percentiles' p-values, against every order of up to ten samples, and against counts in whole numbers for up to a million.
-- The estimated p-values, against the exact ones for samples of many shapes, and against the textbook's formula for large ones. **The worst error that was measured is a factor of 1.21.** That's from 58,000 separate trials, with canaries of 2 to 250 beside baselines of 1 to 30 common values and some strays, and true p-values from 0.0001 to 0.1. With up to 60 samples beside up to eight common values, it was 1.11, and for p-values under 0.0001 it was 1.29. The tests allow 1.4. None of that is a guarantee, and a metric that's so near `alpha` can get the wrong verdict.
+- The estimated p-values, against the exact ones for samples of many shapes, and against the textbook's formula for large ones. **The worst error that was measured is a factor of 1.21.** That's from 58,000 separate trials, with canaries of 2 to 250 beside baselines of 1 to 30 common values and some strays, and true p-values from 0.0001 to 0.1. With up to 60 samples beside up to eight common values, it was 1.11, and for p-values under 0.0001 it was 1.29. The test of such samples allows 1.4. None of that is a guarantee, and a metric that's so near `alpha` can get the wrong verdict.
 - The rate of false alarms when the canary is the same as the baseline, with and without tolerances on percentiles.
 - That a plan is accepted only if a canary that's worse in every sample would fail it.
 - That a plan gets the reply that scoring it directly would give, through the JSON, the handlers, the store and the workers.
