@@ -1,13 +1,10 @@
 import big { Nat }
 import random
+import ./numbers { quotient, whole }
 
 fn p_of(baseline_size: Size, place: Size, canary_size: Size, count: Size) -> Probability {
   p_value(Race { baseline_size, place, canary_size }, count)
 }
-
-fn whole(n: Int) -> Nat { Nat.from_u64(u64(n)) }
-
-fn quotient(a: Nat, b: Nat) -> Nat { a.div_rem(b)?.quotient else panic("a divisor isn't 0") }
 
 fn choose(n: Int, k: Int) -> Nat {
   if k > n { return Nat.zero() }

@@ -1,11 +1,9 @@
 import random
+import ./numbers { from_tenths, samples_of, span, times }
 
 fn reading_of(entry: Entry, baseline: [F64], canary: [F64], bad: Direction = :increase) -> Reading {
-  samples = Samples { baseline: baseline.map(x => Sample(x)), canary: canary.map(x => Sample(x)) }
-  measure([entry], samples, bad)[0]
+  measure([entry], samples_of(baseline, canary), bad)[0]
 }
-
-fn one_to(last: Int) -> List<F64> { List.filled_by(last, i => F64(i + 1)) }
 
 test "a percentile is the sample in its place from best to worst, rounded up" {
   // In floats, 0.56 * 25 is just over 14.
@@ -19,7 +17,7 @@ test "a percentile is the sample in its place from best to worst, rounded up" {
     (Percent(100), 7, 7),
   )
 
-  (entry, side) = (Entry { at, limit: 0.0 }, one_to(size))
+  (entry, side) = (Entry { at, limit: 0.0 }, span(1, size))
   expect reading_of(entry, side.reversed(), [0.0]).baseline == F64(place)
   expect reading_of(entry, [0.0], side, :decrease).canary == F64(size + 1 - place)
 }
@@ -44,8 +42,6 @@ fn tenths(edit rng: random.Rng) -> List<Int> {
   List.filled_by(1 + rng.below(30), _ => rng.below(21) - 10)
 }
 
-fn as_floats(side: [Int]) -> List<F64> { side.map(it => F64(it) / 10.0) }
-
 // Takes the best sample out again and again, until `at` percent of them have been taken. A sample
 // times `sign` is higher the worse it is.
 fn plain_percentile(side: [Int], at: Percent, sign: Int) -> (Int, Size) {
@@ -68,7 +64,7 @@ test "a reading is what the rules give in whole numbers" (seed: u32, at: Percent
     (plain_percentile(baseline, at, sign), plain_percentile(canary, at, sign))
   count = canary.count(it => (it - mark) * sign > tolerance)
   sizes = Race { baseline_size: baseline.size, place, canary_size: canary.size }
-  expect reading_of(entry, as_floats(baseline), as_floats(canary), bad) == Reading {
+  expect reading_of(entry, from_tenths(baseline), from_tenths(canary), bad) == Reading {
     entry,
     baseline: F64(mark) / 10.0,
     canary: F64(own) / 10.0,
@@ -85,11 +81,11 @@ test "a worse canary sample never raises the p-value, or brings it back within t
   var rng = random.new(seed)
   (bad, sign) = each((Direction.increase, 1), (Direction.decrease, -1))
   entry = Entry { at, tolerance: F64(rng.below(8)) / 10.0, limit: F64(rng.below(21) - 10) / 10.0 }
-  baseline = as_floats(tenths(edit rng))
-  var canary = tenths(edit rng), before = reading_of(entry, baseline, as_floats(canary), bad)
+  baseline = from_tenths(tenths(edit rng))
+  var canary = tenths(edit rng), before = reading_of(entry, baseline, from_tenths(canary), bad)
   for _ in 0..40 {
     canary[rng.below(canary.size)] += sign * (1 + rng.below(10))
-    after = reading_of(entry, baseline, as_floats(canary), bad)
+    after = reading_of(entry, baseline, from_tenths(canary), bad)
     expect after.p_value is some(new) and before.p_value is some(was) and new <= was
     expect after.past_limit == true or before.past_limit == false
     before = after
@@ -97,8 +93,7 @@ test "a worse canary sample never raises the p-value, or brings it back within t
 }
 
 test "the worst canary's p-value is that of one whose every sample is counted" (at: Percent) {
-  baseline = one_to(each(1, 2, 39, 100)).map(x => Sample(x))
-  samples = Samples { baseline, canary: List.filled(each(1, 3, 50), Sample(1000.0)) }
+  samples = samples_of(span(1, each(1, 2, 39, 100)), times(each(1, 3, 50), 1000.0))
   expect measure([Entry { at, tolerance: 5.0 }], samples, :increase)[0].p_value
     == p_value_of_worst_canary(at, samples)
 }

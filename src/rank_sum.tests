@@ -1,9 +1,6 @@
 import big { Nat }
 import random
-
-fn samples_of(baseline: [F64], canary: [F64]) -> Samples {
-  Samples { baseline: baseline.map(x => Sample(x)), canary: canary.map(x => Sample(x)) }
-}
+import ./numbers { floats, from_tenths, quotient, samples_of, span, whole }
 
 fn p_of(baseline: [F64], canary: [F64], bad: Direction, tolerance: Tolerance = 0.0) -> F64 {
   F64(p_value(samples_of(baseline, canary), bad, tolerance))
@@ -28,7 +25,7 @@ test "it agrees with published examples" {
 }
 
 test "only a change in the bad direction counts" {
-  (low, high) = (List.filled_by(20, i => F64(i)), List.filled_by(20, i => F64(100 + i)))
+  (low, high) = (span(0, 19), span(100, 119))
   expect p_of(low, high, :increase) < 1e-6 and p_of(high, low, :increase) > 0.999
   expect p_of(high, low, :decrease) < 1e-6 and p_of(low, high, :decrease) > 0.999
   expect p_of(low, high, :either) < 1e-6 and p_of(high, low, :either) < 1e-6
@@ -79,8 +76,6 @@ fn choose(n: Int, k: Int) -> F64 {
 // There are few of these, so that samples often tie.
 type Tenths = Int where -6 <= it <= 6
 type Side = List<Tenths> where 1 <= it.size <= 60
-
-fn from_tenths(side: Side) -> List<F64> { side.map(tenths => F64(tenths) / 10.0) }
 
 // Moves each of the canary's samples one `step` at a time, as long as the tolerance lasts and some
 // sample of the baseline is still better. Then it goes back to the last of the baseline's values
@@ -165,8 +160,6 @@ fn true_p(high: [Int], low: [Int]) -> F64 {
   scores = pool.map(a => pool.sum(b => (a - b).sign()))
   F64(count_picks(scores, high.size, scores[..high.size].sum())) / choose(pool.size, high.size)
 }
-
-fn floats(numbers: [Int]) -> List<F64> { numbers.map(number => F64(number)) }
 
 test "for every tie and split of up to eight samples, the p-value is the true chance" {
   size = each(2..=8)
@@ -275,10 +268,6 @@ test "with a small canary and three values, it's the true chance however large t
     }
   }
 }
-
-fn whole(n: Int) -> Nat { Nat.from_u64(u64(n)) }
-
-fn quotient(a: Nat, b: Nat) -> Nat { a.div_rem(b)?.quotient else panic("a divisor isn't 0") }
 
 // Counts the ways to make `zeros` of this many samples 0, and `twos` of the others 2.
 fn placings(size: Int, zeros: Int, twos: Int) -> Nat {

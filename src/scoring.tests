@@ -1,4 +1,5 @@
 import random
+import ./numbers { floats, samples_of, span, times }
 import ./percentiles { Percent }
 
 fn metric(name: MetricName, weight: Weight, critical: Bool = false) -> Metric {
@@ -73,11 +74,7 @@ test "a critical success rate that moves fails a release only in its bad directi
   )
 
   successes = Metric { name: "successes", weight: 1, bad_direction, tolerance, critical: true }
-  samples = Samples {
-    baseline: List.filled(10, Sample(0.9)),
-    canary: List.filled(10, Sample(canary_rate)),
-  }
-
+  samples = samples_of(times(10, 0.9), times(10, canary_rate))
   expect judge([compare(successes, samples)], Thresholds {}).verdict == verdict
 }
 
@@ -109,11 +106,7 @@ test "a canary that's the same as its baseline raises an alarm in no more than a
 
 // Judges a critical metric with these samples, in a plan whose 39 other metrics haven't changed.
 fn verdict_among_forty(baseline: [Int], canary: [Int]) -> Verdict {
-  samples = Samples {
-    baseline: baseline.map(value => Sample(F64(value))),
-    canary: canary.map(value => Sample(F64(value))),
-  }
-
+  samples = samples_of(floats(baseline), floats(canary))
   others = List.filled(39, with_p(metric("other", 1), 0.5))
   judge([compare(metric("m", 1, critical: true), samples)] + others, Thresholds {}).verdict
 }
@@ -132,20 +125,14 @@ test "a few samples either side of the usual value don't raise a false alarm" {
 
 test "a metric that's exactly at alpha fails with many samples too" {
   // The one error is the canary's in 1 split of 20.
-  samples = Samples {
-    baseline: List.filled(95_000, Sample(0.0)),
-    canary: List.filled(4999, Sample(0.0)) + [Sample(1.0)],
-  }
-
+  samples = samples_of(times(95_000, 0.0), times(4999, 0.0) + [1.0])
   report = judge([compare(metric("errors", 1, critical: true), samples)], Thresholds {})
   expect report.verdict is :fail and report.findings[0].adjusted_p_value == 0.05
 }
 
-fn one_to(last: Int) -> List<Sample> { List.filled_by(last, i => Sample(F64(i + 1))) }
-
 test "a metric's p-value is its smallest test's times their number, and a limit isn't a test" {
   // By the rank sum, this is the worst split of 40. At 95, it's one of the worst two.
-  samples = Samples { baseline: one_to(39), canary: [100.0] }
+  samples = samples_of(span(1, 39), [100.0])
   expect compare(metric("m", 1), samples, [Entry { at: 95, limit: 0.0 }]).p_value == 0.025
   expect compare(metric("m", 1), samples, [Entry { at: 95, tolerance: 0.0 }]).p_value == 0.05
 
@@ -159,7 +146,7 @@ test "a metric's p-value is its smallest test's times their number, and a limit 
 }
 
 test "a metric that's past a limit fails though its baseline is as bad, and keeps its place" {
-  (samples, critical) = (Samples { baseline: one_to(25), canary: one_to(25) }, each(false, true))
+  (samples, critical) = (samples_of(span(1, 25), span(1, 25)), each(false, true))
   (limit, is_past) = each((Sample(23.0), false), (Sample(22.999), true))
   entries = [Entry { at: 56, limit: 14.0 }, Entry { at: 90, limit }]
 
@@ -224,11 +211,7 @@ test "a glitch changes nothing but its side's number of glitches" (seed: u32, ba
 
 test "a metric that was stored with mostly glitches is still compared, by its valid samples" {
   ranged = Metric { ..metric("m", 1), valid_range: ValidRange { min: 0.0 } }
-  samples = Samples {
-    baseline: one_to(39),
-    canary: List.filled(999, Sample(-1.0)) + [Sample(100.0)],
-  }
-
+  samples = samples_of(span(1, 39), times(999, -1.0) + [100.0])
   comparison = compare(ranged, samples, [Entry { at: 100, tolerance: 0.0 }])
   expect comparison.canary == Summary { count: 1, median: 100.0, glitches: 999 }
   expect comparison.p_value == 0.05
@@ -237,14 +220,8 @@ test "a metric that was stored with mostly glitches is still compared, by its va
 // Compares a metric whose valid samples are from -10 to 10, and returns its one entry's reading.
 fn ranged_reading(entry: Entry, bad: Direction, baseline: [Int], canary: [Int]) -> Reading {
   valid_range = ValidRange { min: -10.0, max: 10.0 }
-  samples = Samples {
-    baseline: baseline.map(value => Sample(F64(value))),
-    canary: canary.map(value => Sample(F64(value))),
-  }
-
-  compare(Metric { ..metric("m", 1), bad_direction: bad, valid_range }, samples, [
-    entry,
-  ]).readings[0]
+  ranged = Metric { ..metric("m", 1), bad_direction: bad, valid_range }
+  compare(ranged, samples_of(floats(baseline), floats(canary)), [entry]).readings[0]
 }
 
 test "a canary sample that gets worse never helps an entry, so long as it stays valid" (

@@ -1,3 +1,4 @@
+import ./numbers { side_of, span }
 import ./percentiles { Percent }
 
 // Returns a plan of `count` metrics that have `size` samples on each side. Every metric is critical
@@ -9,8 +10,8 @@ fn plan(count: Int, size: Int, bad_direction: Direction = :increase) -> Submissi
     bad_direction,
     tolerance: 0.0,
     critical: true,
-    baseline: List.filled_by(size, i => Sample(F64(i))),
-    canary: List.filled_by(size, i => Sample(F64(if at == count - 1 { size + i } else { i }))),
+    baseline: side_of(span(0, size - 1)),
+    canary: side_of(if at == count - 1 { span(size, 2 * size - 1) } else { span(0, size - 1) }),
   })
 
   Submission { release: "v1", metrics }
@@ -85,7 +86,7 @@ test "a plan is accepted just if an entry's test could fail the worst canary by 
   (count, size, at) = (each(1, 3), each(2..=12), each(Percent(50), Percent(80), Percent(100)))
   var submission = plan(count, 10)
   edit last = submission.metrics[count - 1]
-  last.baseline = List.filled_by(size, i => Sample(F64(i)))
+  last.baseline = side_of(span(0, size - 1))
   last.canary = List.filled(each(2, 3, 6), Sample(100.0))
 
   // The metric's own tolerance leaves the rank-sum test nothing to find.
