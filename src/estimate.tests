@@ -53,7 +53,7 @@ fn targets(ways: [F64]) -> List<(Int, F64)> {
   found.filter(((_, chance)) => 0.0001 <= chance <= 0.1)
 }
 
-test "with a small side, a few common values and some strays, it's near the true chance" {
+test "with a small side, a few common values and some strays, the estimate is near the true chance" {
   set_time_limit(120s)
   (common_count, count) = (each(1, 2, 3, 4, 6), each(2, 3, 5, 8, 14, 25))
   var rng = random.new(u64(100 * common_count + count))

@@ -20,7 +20,7 @@ fn is_rounding_of(found: Probability, ways: Nat, all: Nat) -> Bool {
   whole(found.units) == down or whole(found.units) == raised
 }
 
-test "for up to ten samples, it's the share of all orders that put as many after the mark" {
+test "for up to ten samples, the p-value is the share of all orders that put as many after the mark" {
   size = each(2..=10)
   canary_size = each(1..size)
   place = each(1..=size - canary_size)
@@ -67,7 +67,7 @@ fn is_true_chance(race: Race, count: Size) -> Bool {
   is_rounding_of(p_value(race, count), ways, choose(size, drawn))
 }
 
-test "at every size, it's the true chance" {
+test "the exceedance test's p-value is the true chance at every size" {
   set_time_limit(120s)
   (baseline_size, canary_size) =
     each((1, 999_999), (7, 999_993), (999_999, 1), (999_970, 30), (40, 5000), (300, 200))
@@ -79,7 +79,7 @@ test "at every size, it's the true chance" {
   }
 }
 
-test "so is that of a far percentile, with half a million samples a side" {
+test "a far percentile's p-value is the true chance, with half a million samples a side" {
   race = Race { baseline_size: 500_000, place: 499_950, canary_size: 500_000 }
   expect is_true_chance(race, each(40, 70, 90, 120))
 }

@@ -11,7 +11,7 @@ fn approximate_p_of(baseline: [F64], canary: [F64], bad: Direction) -> F64 {
   F64(p_value(samples_of(baseline, canary), bad, 0.0, max_steps: 0))
 }
 
-test "it agrees with published examples" {
+test "the rank-sum test agrees with published examples" {
   // From Hollander and Wolfe, as in the manual of R's wilcox.test.
   x = [0.80, 0.83, 1.89, 1.04, 1.45, 1.38, 1.91, 1.64, 0.73, 1.46]
   y = [1.15, 0.88, 0.90, 0.74, 1.21]
@@ -130,13 +130,13 @@ test "ties don't hide a canary that's worse in every sample" (baseline: Side, ca
   expect p_value(samples, :increase, 1.0) <= p_value_of_worst_canary(samples, :increase)
 }
 
-test "nor do they where the ties skew the ranks" {
+test "ties that skew the ranks don't hide a canary that's worse in every sample" {
   samples = samples_of([1.0, -1.0, -4.0, -4.0, -3.0, 0.0, -2.0], [10.0, 11.0])
   expect p_value(samples, :increase, 0.0) == 0.027777777777  // That's 1 split of 36.
   expect p_value_of_worst_canary(samples, :increase) == 0.027777777777
 }
 
-test "nor do they when one side is small, and all but a few samples of each side are the same" {
+test "a small side, and sides that nearly all tie, don't hide a canary that's worse in every sample" {
   (baseline_size, canary_size) = (each(1, 2, 3, 10, 1000), each(1, 2, 3, 10, 1000))
   (baseline_odd, canary_odd) = (each(0, 1, 3), each(0, 1, 3))
   samples = samples_of(
@@ -179,7 +179,7 @@ test "for every tie and split of up to eight samples, the p-value is the true ch
   }
 }
 
-test "with up to ten samples a side, it's the true chance for any direction and tolerance" (
+test "up to ten samples a side get the true p-value, for any direction and tolerance" (
   seed: u32,
   bad: Direction,
 ) {
@@ -257,7 +257,7 @@ fn true_p_of_counts(high: [Int; 3], low: [Int; 3]) -> F64 {
   ways / choose(zeros + ones + twos, high.sum())
 }
 
-test "with a small canary and three values, it's the true chance however large the baseline" {
+test "a small canary with three values gets the true p-value, however large the baseline" {
   baseline = each([990, 7, 3], [20, 960, 20], [5, 20, 975], [100, 100, 100], [3000, 0, 0])
   size = each(2, 5, 12)
   for zeros in 0..=size {
@@ -357,7 +357,7 @@ test "ties neither raise a false alarm nor hide a regression" {
 }
 
 // These are too many to count in the usual steps, so this allows more.
-test "where it approximates an alarm on an error count, it's within half as much again of the true chance" {
+test "an error count's estimated alarm is within a factor of 1.5 of the true p-value" {
   var rng = random.new(1), alarms = 0
   (baseline_size, canary_size) = each((300, 30), (1000, 20), (500, 50))
   for _ in 0..40 {

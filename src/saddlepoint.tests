@@ -54,7 +54,7 @@ test "any draw has a chance from 0 to 1" (runs: Runs, drawn: u8, shortfall: u32)
   expect 0.0 <= chance_of_reaching(ascending, count, target) <= 1.0
 }
 
-test "the search ends even where Newton's method goes back and forth" {
+test "the search for a root ends even where Newton's method goes back and forth" {
   // On this curve, it jumps from 1 to 3 and back again for ever.
   root = solve(1.0, 3.0, x => {
     height = (x - 2.0).abs().sqrt()
