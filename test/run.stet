@@ -17,6 +17,20 @@ data Result is Json { verdict: Text?, vetoed_by: List<Text> }
 data Entry is Json { at: Int, tolerance: F64, limit: F64 }
 data ValidRange is Json { min: F64, max: F64 }
 
+data Metric is Json {
+  name: Text,
+  weight: Int = 1,
+  bad_direction: Text = "either",
+  tolerance: F64 = 0.0,
+  critical: Bool = true,
+  percentiles: List<Entry> = [],
+  valid_range: ValidRange? = none,
+  baseline: List<F64>,
+  canary: List<F64>,
+}
+
+data Plan is Json { release: Text = "v1", metrics: List<Metric> }
+
 const max_samples = 1_000_000
 
 // Starts the server, and waits until it says that it's ready.
@@ -33,50 +47,38 @@ fn samples(edit rng: random.Rng, count: Int, shift: F64) -> List<F64> {
 }
 
 // Returns a plan with as many samples as are allowed. Only its first metric regresses.
-fn largest_plan(metric_count: Int, has_percentiles: Bool, has_range: Bool) -> Text {
+fn largest_plan(metric_count: Int, has_percentiles: Bool, has_range: Bool) -> Plan {
   (bad_direction, entry_count) = if has_percentiles { ("increase", 5) } else { ("either", 0) }
   entries = List.filled_by(entry_count, i => Entry { at: 60 + 10 * i, tolerance: 0.05, limit: 1.0 })
-  range: ValidRange? = if has_range { ValidRange { min: 0.01, max: 1.1 } } else { none }
   var rng = random.new(1)
   per_side = max_samples / metric_count / 2
-  metrics = List.filled_by(metric_count, at => {
-    json.object()
-      .put("name", "metric {at}")
-      .put("weight", 1)
-      .put("bad_direction", bad_direction)
-      .put("tolerance", 0.05)
-      .put("critical", true)
-      .put("percentiles", entries)
-      .put("valid_range", range)
-      .put("baseline", samples(edit rng, per_side, 0.0))
-      .put("canary", samples(edit rng, per_side, if at == 0 { 0.2 } else { 0.0 }))
-      .finish()
+  metrics = List.filled_by(metric_count, at => Metric {
+    name: "metric {at}",
+    bad_direction,
+    tolerance: 0.05,
+    percentiles: entries,
+    valid_range: if has_range { ValidRange { min: 0.01, max: 1.1 } } else { none },
+    baseline: samples(edit rng, per_side, 0.0),
+    canary: samples(edit rng, per_side, if at == 0 { 0.2 } else { 0.0 }),
   })
 
-  "\{\"release\":\"v1\",\"metrics\":[{metrics.join(",")}]}"
+  Plan { metrics }
 }
 
 // Returns a plan that's as large, and whose p-values take longest to estimate. Its canaries are
 // small, and its baselines have a few common values and some strays. Only the first regresses.
-fn lumpy_plan() -> Text {
+fn lumpy_plan() -> Plan {
   var rng = random.new(1)
   metrics = List.filled_by(200, at => {
     all = List.filled_by(max_samples / 200, _ => {
       if rng.below(20) == 0 { 5.0 * rng.float() } else { F64(rng.below(5)) }
     })
 
-    json.object()
-      .put("name", "metric {at}")
-      .put("weight", 1)
-      .put("bad_direction", "either")
-      .put("tolerance", 0)
-      .put("critical", true)
-      .put("baseline", all[40..])
-      .put("canary", all[..40].map(sample => if at == 0 { sample + 2.0 } else { sample }))
-      .finish()
+    canary = all[..40].map(sample => if at == 0 { sample + 2.0 } else { sample })
+    Metric { name: "metric {at}", baseline: all[40..], canary }
   })
 
-  "\{\"release\":\"v1\",\"metrics\":[{metrics.join(",")}]}"
+  Plan { metrics }
 }
 
 fn wait_for_verdict(api: web.Client, team: Str, id: Str) -> Result {
@@ -108,7 +110,7 @@ fn main() {
     largest_plan(200, has_percentiles: false, has_range: true),
     lumpy_plan(),
   ] {
-    id = api.post_json<Created>("/teams/{team}/analyses", plan).id
+    id = api.post_json<Created>("/teams/{team}/analyses", json.encode(plan)).id
 
     // Scoring has hardly begun, so this shows that the job is really on the disk.
     _ = exec.stop(server, :kill, 0s)
