@@ -12,18 +12,13 @@ import server/scenarios {
 import ./glitches { ValidRange }
 import ./percentiles { Entry, Percent, Reading }
 import ./rank_sum { Direction, Sample, Samples, Tolerance }
+import ./scenes/replies { fields, outcome, p_values, reading, sides }
+import ./scenes/steps {
+  add_member, finished, id_of, log_in, naming, new_pipeline, new_team, sign_up,
+}
 import ./scoring { Alpha, Comparison, Metric, MetricName, Score, Summary, Thresholds, Weight }
 
-fn with_server(scenario: fn()) { scenarios.run(main, scenario) }
-
-fn sign_up(name: Str) -> TestClient {
-  as_user(name).with_login(anonymous().post("/join", "name={name}&password={name}+password", :form))
-}
-
-fn log_in(name: Str) -> TestClient {
-  as_user(name)
-    .with_login(anonymous().post("/login", "name={name}&password={name}+password", :form))
-}
+pub fn with_server(scene: fn()) { scenarios.run(main, scene) }
 
 test "a team is created once for each idempotency key, even after a crash" with scenarios {
   with_server(() => {
@@ -33,25 +28,6 @@ test "a team is created once for each idempotency key, even after a crash" with 
     start([])
     expect ann.post("/teams", `{"name":"Checkout"}`).text_at("id") == id
   })
-}
-
-// Returns the new team's path.
-fn new_team(founder: TestClient, name: Str = "Checkout") -> Text {
-  id = founder.post("/teams", json.object().put("name", name).finish()).text_at("id")
-  "/teams/{id}"
-}
-
-fn id_of(name: Str) -> Text {
-  anonymous().post("/login", "name={name}&password={name}+password", :form).text_at("id")
-}
-
-fn naming(id: Str) -> Text { json.object().put("id", id).finish() }
-
-// Returns the new member's path.
-fn add_member(by: TestClient, team: Str, name: Str) -> Text {
-  id = id_of(name)
-  expect by.post("{team}/members", naming(id)).status() == 201
-  "{team}/members/{id}"
 }
 
 test "someone sees a team only while they're a member" with scenarios {
@@ -182,12 +158,6 @@ test "a bad upload is refused with the field that's wrong" with scenarios {
   })
 }
 
-// Waits for the analysis to finish, and returns it.
-fn finished(client: TestClient, path: Str) -> Reply {
-  expect becomes_true(10m, () => client.get(path).text_at("status") == "finished")
-  client.get(path)
-}
-
 test "the last member can't leave, however soon after the other deletes their account"
     with scenarios {
   with_server(() => {
@@ -250,55 +220,6 @@ test "when two members leave as a third deletes their account, at most one is re
     wait(1m)
     for (person, status) in [(bo, statuses.1), (cy, statuses.2)] {
       expect person.get("{team}/analyses").status() == if status == 409 { 200 } else { 404 }
-    }
-  })
-}
-
-test "an analysis is scored in the background, and its samples aren't kept" with scenarios {
-  with_server(() => {
-    ann = sign_up("ann")
-    team = new_team(ann)
-    (body, verdict, score) = each(
-      (plan([metric("latency", 1, 0, critical: true), metric("memory", 1, -30)]), "pass", "100.00"),
-      (marginal_plan(), "marginal", "80.00"),
-      (plan([metric("latency", 1, 0), metric("memory", 1, 30)]), "fail", "50.00"),
-      (plan([metric("errors", 1, 30, critical: true), metric("memory", 99, 0)]), "fail", "99.00"),
-      (marginal_plan().replace(`"v1"`, `"v1","thresholds":{"pass_score":80}`), "pass", "80.00"),
-    )
-
-    result = finished(ann, submit(ann, team, body))
-    expect result.text_at("verdict") == verdict and result.json_at("score") == score
-    expect stored_rows("uploads").is_empty()
-  })
-}
-
-test "a finished analysis shows which metrics decided it, in Holm's order" with scenarios {
-  with_server(() => {
-    ann = sign_up("ann")
-    body = plan([
-      metric("latency", 90, 0, critical: true),
-      metric("errors", 1, 10, critical: true),
-      metric("memory", 2, 30),
-      metric("cpu", 7, 5),
-    ])
-
-    result = finished(ann, submit(ann, new_team(ann), body))
-    expect result.text_at("verdict") == "fail" and result.json_at("score") == "97.00"
-    expect result.json_at("vetoed_by") == `["errors"]`
-    expect result.json_at("failed_metrics") == `["memory","errors"]`
-    expect result.json_at("metrics.1.canary") == `{"count":20,"median":19.5,"glitches":0}`
-
-    // The p-values were worked out separately, by counting the splits in whole numbers.
-    for at, (name, p_value, adjusted, passed) in [
-      ("memory", "0.000000000007", "0.000000000028", "false"),
-      ("errors", "0.000035697191", "0.000107091573", "false"),
-      ("cpu", "0.025779727791", "0.051559455582", "true"),
-      ("latency", "0.698087095509", "0.698087095509", "true"),
-    ] {
-      expect result.text_at("metrics.{at}.name") == name
-      expect result.json_at("metrics.{at}.p_value") == p_value
-      expect result.json_at("metrics.{at}.adjusted_p_value") == adjusted
-      expect result.json_at("metrics.{at}.passed") == passed
     }
   })
 }
@@ -439,87 +360,6 @@ test "a tolerance stops at the best value that it reaches, if the baseline repea
   })
 }
 
-test "the example in README.md scores 97, and is vetoed by its error rate" with scenarios {
-  with_server(() => {
-    ann = sign_up("ann")
-    latency = as_json(
-      Metric {
-        name: "latency_ms",
-        weight: 97,
-        bad_direction: :increase,
-        tolerance: 5.0,
-        critical: false,
-      },
-      Samples {
-        baseline: [101.0, 98.0, 104.0, 99.0, 102.0, 100.0],
-        canary: [103.0, 101.0, 106.0, 100.0, 104.0, 105.0],
-      },
-    )
-    errors = as_json(
-      Metric {
-        name: "error_rate",
-        weight: 3,
-        bad_direction: :increase,
-        tolerance: 0.001,
-        critical: true,
-      },
-      Samples {
-        baseline: [0.0, 0.001, 0.0, 0.0, 0.002, 0.0],
-        canary: [0.02, 0.031, 0.018, 0.025, 0.04, 0.022],
-      },
-    )
-
-    result = finished(ann, submit(ann, new_team(ann), plan([latency, errors])))
-    expect result.text_at("verdict") == "fail" and result.json_at("score") == "97.00"
-    expect result.json_at("vetoed_by") == `["error_rate"]`
-    expect result.text_at("metrics.1.name") == "latency_ms"
-    expect result.json_at("metrics.1.p_value") == "0.944805194805"
-    expect result.json_at("metrics.1.whole_p_value") == "0.944805194805"
-    expect result.json_at("metrics.1.percentiles") == "[]"
-  })
-}
-
-// Returns a plan whose critical metric has a baseline from 1 to `top`, beside two that are steady.
-fn plan_of_three(top: Int, canary: List<Sample>) -> Text {
-  samples = Samples { baseline: List.filled_by(top, i => Sample(F64(i + 1))), canary }
-  steady = ["y", "z"].map(
-    name => as_json(
-      Metric { name, weight: 1, bad_direction: :increase, tolerance: 0.0, critical: false },
-      burst(10, 1.0, 0, 1.0),
-    )
-  )
-
-  plan([critical(:increase, 0.0, samples)] + steady)
-}
-
-test "a metric that's exactly at alpha fails, and one that's just over it passes" with scenarios {
-  with_server(() => {
-    ann = sign_up("ann")
-    (team, body) = (new_team(ann), plan_of_three(7, [6.5, 8.0, 9.0]))
-    result = finished(ann, submit(ann, team, body))
-    expect result.text_at("verdict") == "fail" and result.json_at("score") == "66.66"
-    expect result.json_at("vetoed_by") == `["x"]`
-    expect result.json_at("metrics.0.p_value") == "0.016666666666"  // That's 1/60.
-    expect result.json_at("metrics.0.adjusted_p_value") == "0.049999999998"
-
-    stricter = body.replace(`"v1"`, `"v1","thresholds":{"alpha":0.049999}`)
-    passed = finished(ann, submit(ann, team, stricter))
-    expect passed.text_at("verdict") == "pass" and passed.json_at("score") == "100.00"
-  })
-}
-
-test "an upload is accepted if its worst canary would be exactly at alpha" with scenarios {
-  with_server(() => {
-    ann = sign_up("ann")
-    team = new_team(ann)
-    result = finished(ann, submit(ann, team, plan_of_three(59, [100.0])))
-    expect result.text_at("verdict") == "fail" and result.json_at("vetoed_by") == `["x"]`
-
-    refused = ann.post("{team}/analyses", plan_of_three(58, [100.0]))
-    expect refused.status() == 400 and refused.contains("too few samples")
-  })
-}
-
 fn span(first: Int, last: Int) -> List<Sample> {
   List.filled_by(last - first + 1, i => Sample(F64(first + i)))
 }
@@ -602,24 +442,6 @@ test "each of a metric's tests needs enough samples, and a limit doesn't" with s
       }
     }
   })
-}
-
-// Returns these fields of the object at `path`, as JSON, with a space between them.
-fn fields(reply: Reply, path: Str, names: [Str]) -> Text {
-  names.map(name => reply.json_at(if path == "" { name } else { "{path}.{name}" })).join(" ")
-}
-
-fn outcome(reply: Reply) -> Text {
-  fields(reply, "", ["verdict", "score", "failed_metrics", "vetoed_by"])
-}
-
-fn reading(reply: Reply, entry: Int) -> Text {
-  names = ["baseline", "canary", "worse_count", "p_value", "past_limit"]
-  fields(reply, "metrics.0.percentiles.{entry}", names)
-}
-
-fn p_values(reply: Reply, metric: Int) -> Text {
-  fields(reply, "metrics.{metric}", ["whole_p_value", "p_value", "adjusted_p_value"])
 }
 
 test "a percentile catches a slow tail that the ordinary samples outvote" with scenarios {
@@ -734,55 +556,9 @@ test "a metric with several tests takes one place in Holm's order" with scenario
   })
 }
 
-test "strays beside a few common values don't turn a small canary's verdict" with scenarios {
-  with_server(() => {
-    ann = sign_up("ann")
-    (baseline, canary, steady_count, true_p_value, expected) = each(
-      (
-        times(1740, 0.0) + times(1200, 1.0) + span(2, 61),
-        times(4, 1.0) + times(1, 100.0),
-        49,
-        0.000317290,
-        `"fail" 98.00 ["x"] ["x"]`,
-      ),
-      (
-        times(314, 1000.0) + times(685, 2000.0) + span(1, 10) + span(1001, 1040) + span(2001, 2003),
-        times(2, 1000.0) + times(10, 2000.0) + times(1, 1500.0) + times(1, 2999.0),
-        0,
-        0.040288,
-        `"fail" 0.00 ["x"] ["x"]`,
-      ),
-      (
-        times(798, 1000.0) + times(641, 2000.0) + span(1, 20) + span(1001, 1040) + span(2001, 2010),
-        times(2, 1000.0) + times(6, 2000.0),
-        0,
-        0.071607,
-        `"pass" 100.00 [] []`,
-      ),
-    )
-
-    steady = List.filled_by(steady_count, at => {
-      as_json(Metric { ..plain, name: "steady {at}" }, burst(10, 5.0, 0, 5.0))
-    })
-
-    body = plan([critical(:increase, 0.0, Samples { baseline, canary })] + steady)
-    result = finished(ann, submit(ann, new_team(ann), body))
-    expect outcome(result) == expected
-    expect result.json_at("metrics.0.p_value").to_float() is some(shown)
-      and (shown - true_p_value).abs() <= true_p_value / 10.0
-  })
-}
-
 // `line` is a metric's JSON, and `range` is that of its `valid_range`.
 fn with_range(line: Str, range: Str) -> Text {
   line.replace(`"baseline"`, "\"valid_range\":{range},\"baseline\"")
-}
-
-// Returns the first metric's count, median and glitches, for the baseline and then the canary.
-fn sides(reply: Reply) -> Text {
-  ["baseline", "canary"]
-    .map(side => fields(reply, "metrics.0.{side}", ["count", "median", "glitches"]))
-    .join(", ")
 }
 
 test "a glitch in the baseline doesn't hide a burst of errors, with or without a range"
@@ -1185,12 +961,6 @@ test "an analysis or its team can be deleted while it's being scored" with scena
     expect stored_rows("analyses").is_empty() and stored_rows("uploads").is_empty()
     expect not since.was_logged("fail")
   })
-}
-
-// Returns a client who uses a new key of the team's, and that key's path.
-fn new_pipeline(by: TestClient, team: Str, name: Str = "pipeline") -> (TestClient, Text) {
-  reply = by.post("{team}/keys", json.object().put("label", name).finish())
-  (as_user(name).with_login(reply, token_at: "key"), "{team}/keys/{reply.text_at("id")}")
 }
 
 test "a key uploads samples and fetches verdicts for its team, and does nothing else"
