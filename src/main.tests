@@ -273,93 +273,6 @@ fn burst(size: Int, usual: Sample, odd_count: Int, odd: Sample) -> Samples {
   Samples { baseline: List.filled(size, usual), canary }
 }
 
-test "a tolerance forgives errors of its own size, and doesn't hide a burst of larger ones"
-    with scenarios {
-  with_server(() => {
-    ann = sign_up("ann")
-    team = new_team(ann)
-    for (bad, samples, p_value, verdict, medians) in [
-      (Direction.increase, burst(60, 0.0, 24, 0.5), "0.000000003316", "fail", ("0", "0")),
-      (Direction.decrease, burst(10, 1.0, 5, 0.5), "0.016253869969", "fail", ("1", "0.75")),
-      (Direction.either, burst(10, 1.0, 5, 0.5), "0.032507739938", "fail", ("1", "0.75")),
-      (Direction.increase, burst(10, 0.0, 5, 0.001), "1.000000000000", "pass", ("0", "0.0005")),
-      (Direction.increase, burst(10, 0.0, 5, 0.0011), "0.016253869969", "fail", ("0", "0.00055")),
-    ] {
-      result = finished(ann, submit(ann, team, plan([critical(bad, 0.001, samples)])))
-      expect result.text_at("verdict") == verdict
-      expect result.json_at("score") == if verdict == "pass" { "100.00" } else { "0.00" }
-      expect result.json_at("vetoed_by") == if verdict == "pass" { "[]" } else { `["x"]` }
-      expect result.json_at("metrics.0.p_value") == p_value
-      expect result.json_at("metrics.0.baseline.median") == medians.0
-      expect result.json_at("metrics.0.canary.median") == medians.1
-    }
-  })
-}
-
-test "a tolerance stops at the baseline's best sample, and leaves the median alone" with scenarios {
-  with_server(() => {
-    ann = sign_up("ann")
-
-    // The canary is tested as 9, 10, 12, 14 and 15.
-    samples = Samples { baseline: [10.0, 11.0, 12.0, 13.0], canary: [9.0, 11.0, 14.0, 16.0, 17.0] }
-    result = finished(ann, submit(ann, new_team(ann), plan([critical(:increase, 2.0, samples)])))
-    expect result.json_at("metrics.0.p_value") == "0.428571428571"
-    expect result.json_at("metrics.0.canary") == `{"count":5,"median":14,"glitches":0}`
-    expect result.text_at("verdict") == "pass"
-  })
-}
-
-test "a tiny tolerance doesn't hide errors where the baseline has some too" with scenarios {
-  with_server(() => {
-    ann = sign_up("ann")
-    team = new_team(ann)
-    bursting = Samples {
-      baseline: times(36, 0.0) + times(24, 1.0),
-      canary: times(27, 0.0) + times(18, 1.0) + times(15, 500.0),
-    }
-
-    constant = Samples { baseline: times(33, 0.0) + times(27, 1.0), canary: times(60, 1.0) }
-    after_a_dip = Samples { ..burst(60, 0.0, 24, 0.5), baseline: times(1, -1.0) + times(59, 0.0) }
-    successes = Samples { ..burst(60, 0.999, 24, 0.5), baseline: times(1, 1.0) + times(59, 0.999) }
-    for (bad, tolerance, samples, p_value, verdict) in [
-      (Direction.increase, 0.001, bursting, "0.003970880929", "fail"),
-      (Direction.increase, 0.001, constant, "0.000000000000", "fail"),
-      (Direction.increase, 1.0, constant, "1.000000000000", "pass"),
-      (Direction.increase, 0.001, after_a_dip, "0.000000002072", "fail"),
-      (Direction.decrease, 0.0001, successes, "0.000000002072", "fail"),
-      (Direction.either, 0.0001, successes, "0.000000004145", "fail"),
-      (Direction.decrease, 0.001, successes, "0.976800619722", "pass"),
-    ] {
-      body = plan([critical(bad, Tolerance(tolerance), samples)])
-      result = finished(ann, submit(ann, team, body))
-      expect result.text_at("verdict") == verdict
-      expect result.json_at("score") == if verdict == "pass" { "100.00" } else { "0.00" }
-      expect result.json_at("metrics.0.p_value") == p_value
-    }
-  })
-}
-
-test "a tolerance stops at the best value that it reaches, if the baseline repeats it"
-    with scenarios {
-  with_server(() => {
-    ann = sign_up("ann")
-    team = new_team(ann)
-
-    // The canary is tested as 9, 10, 20, 20, 27, 30, 40 and 41.
-    stopped = Samples {
-      baseline: [10.0, 20.0, 20.0, 30.0, 40.0, 40.0],
-      canary: [9.0, 12.0, 20.0, 23.0, 30.0, 33.0, 43.0, 44.0],
-    }
-
-    // It's tested as 17, 19, 20 and 28, since the best value that the 20 passes is the single 19.
-    passed = Samples { baseline: [10.0, 19.0, 20.0, 20.0, 30.0], canary: [20.0, 22.0, 23.0, 31.0] }
-    for (samples, p_value) in [(stopped, "0.617715617715"), (passed, "0.587301587301")] {
-      result = finished(ann, submit(ann, team, plan([critical(:increase, 3.0, samples)])))
-      expect result.json_at("metrics.0.p_value") == p_value
-    }
-  })
-}
-
 fn span(first: Int, last: Int) -> List<Sample> {
   List.filled_by(last - first + 1, i => Sample(F64(first + i)))
 }

@@ -6,6 +6,10 @@ pub fn fields(reply: Reply, path: Str, names: [Str]) -> Text {
   names.map(name => reply.json_at(if path == "" { name } else { "{path}.{name}" })).join(" ")
 }
 
+// The usual outcomes of a plan whose one metric is the critical "x".
+pub const full_pass: Str = `"pass" 100.00 [] []`
+pub const vetoed: Str = `"fail" 0.00 ["x"] ["x"]`
+
 pub fn outcome(reply: Reply) -> Text {
   fields(reply, "", ["verdict", "score", "failed_metrics", "vetoed_by"])
 }

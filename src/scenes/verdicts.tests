@@ -2,7 +2,7 @@
 import server/scenarios { stored_rows }
 import ../numbers { span, times }
 import ./plans { marginal_plan, plan_of, shifted, Plan, PlanMetric }
-import ./replies { outcome }
+import ./replies { full_pass, outcome, vetoed }
 import ./steps { with_team }
 
 with scenarios
@@ -101,7 +101,7 @@ test "a metric that's exactly at alpha fails, and one that's just over it passes
     expect result.json_at("metrics.0.adjusted_p_value") == "0.049999999998"
 
     stricter = Plan { ..plan, thresholds: `{"alpha":0.049999}` }
-    expect outcome(team.score(stricter)) == `"pass" 100.00 [] []`
+    expect outcome(team.score(stricter)) == full_pass
   })
 }
 
@@ -130,14 +130,14 @@ test "strays beside a few common values don't turn a small canary's verdict" {
         times(2, 1000.0) + times(10, 2000.0) + times(1, 1500.0) + times(1, 2999.0),
         0,
         0.040288,
-        `"fail" 0.00 ["x"] ["x"]`,
+        vetoed,
       ),
       (
         times(798, 1000.0) + times(641, 2000.0) + span(1, 20) + span(1001, 1040) + span(2001, 2010),
         times(2, 1000.0) + times(6, 2000.0),
         0,
         0.071607,
-        `"pass" 100.00 [] []`,
+        full_pass,
       ),
     )
 
