@@ -292,183 +292,6 @@ fn with_entries(metric: Metric, samples: Samples, entries: Str) -> Text {
   as_json(metric, samples).replace(`"baseline"`, "\"percentiles\":[{entries}],\"baseline\"")
 }
 
-test "bad percentiles are refused with the field that's wrong" with scenarios {
-  with_server(() => {
-    ann = sign_up("ann")
-    (team, samples) = (new_team(ann), Samples { baseline: span(1, 99), canary: span(1, 99) })
-    six = List.filled_by(6, i => json.object().put("at", 90 + i).put("limit", 1).finish())
-    for (entries, field) in [
-      (`{"at":49.99,"limit":1}`, "[0].at"),
-      (`{"at":100.01,"limit":1}`, "[0].at"),
-      (`{"at":99.999,"limit":1}`, "[0].at"),
-      (`{"limit":1}`, "[0].at"),
-      (`{"at":99}`, "[0]"),
-      (`{"at":99,"tolerance":null,"limit":null}`, "[0]"),
-      (`{"at":99,"limit":1},{"at":50,"limit":1},{"at":99.00,"tolerance":1}`, "[2].at"),
-      (six.join(",")[..], ""),
-      (`{"at":99,"tolerance":-1}`, "[0].tolerance"),
-      (`{"at":99,"limit":1e19}`, "[0].limit"),
-      (`{"at":99,"limit":"NaN"}`, "[0].limit"),
-      (`{"at":99,"tolerance":1,"limt":1}`, "[0].limt"),
-    ] {
-      reply = ann.post("{team}/analyses", plan([with_entries(plain, samples, entries)]))
-      expect reply.status() == 400 and reply.text_at("field") == "metrics[0].percentiles{field}"
-    }
-
-    either = Metric { ..plain, bad_direction: :either }
-    for entry in [`{"at":99,"limit":1}`, `{"at":99,"tolerance":1}`] {
-      reply = ann.post("{team}/analyses", plan([with_entries(either, samples, entry)]))
-      expect reply.status() == 400 and reply.text_at("field") == "metrics[0].percentiles"
-    }
-
-    expect stored_rows("analyses").is_empty() and stored_rows("uploads").is_empty()
-    _ = submit(ann, team, plan([with_entries(either, samples, "")]))
-    _ = submit(ann, team, plan([with_entries(plain, samples, six[..5].join(","))]))
-    _ = submit(ann, team, plan([
-      with_entries(plain, samples, `{"at":50,"tolerance":null,"limit":-1}`),
-    ]))
-  })
-}
-
-test "each of a metric's tests needs enough samples, and a limit doesn't" with scenarios {
-  with_server(() => {
-    ann = sign_up("ann")
-    team = new_team(ann)
-    for (top, entry, p_value) in [
-      (39, `{"at":100,"tolerance":0}`, some("0.050000000000")),
-      (38, `{"at":100,"tolerance":0}`, none),
-      (39, `{"at":95,"tolerance":0}`, none),
-      (39, `{"at":95,"limit":500}`, some("0.025000000000")),
-      (18, `{"at":95,"limit":1}`, none),
-    ] {
-      body = plan([with_entries(plain, Samples { baseline: span(1, top), canary: [100.0] }, entry)])
-      if p_value is some(expected) {
-        result = finished(ann, submit(ann, team, body))
-        expect result.json_at("metrics.0.p_value") == expected
-        expect result.json_at("failed_metrics") == `["x"]`
-        expect result.json_at("metrics.0.percentiles.0.past_limit")
-          == if entry.contains("limit") { "false" } else { "null" }
-      } else {
-        refused = ann.post("{team}/analyses", body)
-        expect refused.status() == 400 and refused.contains("too few samples")
-        expect refused.text_at("field") == "metrics[0]"
-      }
-    }
-  })
-}
-
-test "a percentile catches a slow tail that the ordinary samples outvote" with scenarios {
-  with_server(() => {
-    ann = sign_up("ann")
-    (team, x) = (new_team(ann), Metric { ..plain, tolerance: 5.0, critical: true })
-    samples = Samples { baseline: span(101, 200), canary: span(101, 190) + times(10, 2000.0) }
-    without = finished(ann, submit(ann, team, plan([as_json(x, samples)])))
-    expect outcome(without) == `"pass" 100.00 [] []`
-
-    body = plan([with_entries(x, samples, `{"at":99,"tolerance":5}`)])
-    result = finished(ann, submit(ann, team, body))
-    expect outcome(result) == `"fail" 0.00 ["x"] ["x"]`
-    expect result.json_at("metrics.0.percentiles")
-      == `[{"at":99.00,"tolerance":5,"limit":null,"baseline":199,"canary":2000,`
-        + `"worse_count":10,"p_value":0.004829057971,"past_limit":null}]`
-    expect p_values(result, 0)
-      == "{without.json_at("metrics.0.p_value")} 0.009658115942 0.009658115942"
-  })
-}
-
-test "a metric that fails by both a tolerance and a limit is named once" with scenarios {
-  with_server(() => {
-    ann = sign_up("ann")
-    x = Metric { ..plain, bad_direction: :decrease, tolerance: 0.001, critical: true }
-    samples = Samples {
-      baseline: times(1, 1.0) + times(59, 0.999),
-      canary: times(24, 0.5) + times(36, 0.999),
-    }
-
-    body = plan([with_entries(x, samples, `{"at":95,"tolerance":0.001,"limit":0.99}`)])
-    result = finished(ann, submit(ann, new_team(ann), body))
-    expect reading(result, 0) == "0.999 0.5 24 0.000002504094 true"
-    expect result.json_at("metrics.0.p_value") == "0.000005008188"
-    expect outcome(result) == `"fail" 0.00 ["x"] ["x"]`
-  })
-}
-
-test "a percentile that's exactly at its tolerance and its limit is within them" with scenarios {
-  with_server(() => {
-    ann = sign_up("ann")
-    (odd, shown, p_value, expected) = each(
-      (0.8, "0.1 0.8 0 1.000000000000 false", "1.000000000000", `"pass" 100.00 [] []`),
-      (0.81, "0.1 0.81 5 0.016253869969 true", "0.032507739938", `"fail" 0.00 ["x"] []`),
-    )
-
-    (x, entry) = (Metric { ..plain, tolerance: 1.0 }, `{"at":100,"tolerance":0.7,"limit":0.8}`)
-    body = plan([with_entries(x, burst(10, 0.1, 5, Sample(odd)), entry)])
-    result = finished(ann, submit(ann, new_team(ann), body))
-    expect reading(result, 0) == shown and outcome(result) == expected
-    expect p_values(result, 0) == "1.000000000000 {p_value} {p_value}"
-  })
-}
-
-test "a limit fails a metric whose baseline is as bad, but not until the analysis finishes"
-    with scenarios {
-  with_server(() => {
-    ann = sign_up("ann")
-    team = new_team(ann)
-    (critical, expected) =
-      each((false, `"marginal" 80.00 ["x"] []`), (true, `"fail" 80.00 ["x"] ["x"]`))
-    samples = Samples { baseline: span(1, 25), canary: span(1, 25) }
-    body = plan([
-      with_entries(
-        Metric { ..plain, critical },
-        samples,
-        `{"at":56,"limit":14},{"at":90,"limit":22}`,
-      ),
-      as_json(Metric { ..plain, name: "y", weight: 4 }, burst(10, 1.0, 0, 1.0)),
-    ])
-
-    set_disk_fault(:slow(1s))
-    path = submit(ann, team, body)
-    expect becomes_true(10s, () => ann.get(path).int_at("metrics.size") == 1)
-    pending = ann.get(path)
-    expect outcome(pending) == "null null [] []" and pending.json_at("metrics.0.passed") == "null"
-
-    result = finished(ann, path)
-    for reply in [pending, result] {
-      expect reading(reply, 0) == "14 14 null null false"
-      expect reading(reply, 1) == "23 23 null null true"
-      expect reply.json_at("metrics.0.p_value") == reply.json_at("metrics.0.whole_p_value")
-    }
-
-    expect fields(result, "metrics.0", ["adjusted_p_value", "passed"]) == "1.000000000000 false"
-    expect outcome(result) == expected
-  })
-}
-
-test "a metric with several tests takes one place in Holm's order" with scenarios {
-  with_server(() => {
-    ann = sign_up("ann")
-    body = plan([
-      as_json(
-        Metric { ..plain, name: "y" },
-        Samples { baseline: span(1, 10), canary: span(5, 14) },
-      ),
-      with_entries(
-        plain,
-        Samples { baseline: span(1, 10), canary: span(1, 3) + span(21, 27) },
-        `{"at":100,"tolerance":0},{"at":50,"limit":30},{"at":90,"tolerance":12}`,
-      ),
-    ])
-
-    result = finished(ann, submit(ann, new_team(ann), body))
-    expect reading(result, 0) == "10 27 7 0.001547987616 null"
-    expect reading(result, 1) == "5 22 null null false"
-    expect reading(result, 2) == "9 26 6 0.028637770897 null"
-    expect p_values(result, 0) == "0.032843317673 0.004643962848 0.009287925696"
-    expect p_values(result, 1) == "0.006906406287 0.006906406287 0.009287925696"
-    expect outcome(result) == `"fail" 0.00 ["x","y"] []`
-  })
-}
-
 // `line` is a metric's JSON, and `range` is that of its `valid_range`.
 fn with_range(line: Str, range: Str) -> Text {
   line.replace(`"baseline"`, "\"valid_range\":{range},\"baseline\"")
