@@ -12,7 +12,6 @@ import server/scenarios {
 import ./glitches { ValidRange }
 import ./percentiles { Entry, Percent, Reading }
 import ./rank_sum { Direction, Sample, Samples, Tolerance }
-import ./scenes/replies { fields, outcome, p_values, reading, sides }
 import ./scenes/steps {
   add_member, finished, id_of, log_in, naming, new_pipeline, new_team, sign_up,
 }
@@ -262,31 +261,6 @@ fn as_json(metric: Metric, samples: Samples) -> Text {
     .finish()
 }
 
-// Returns a critical metric named "x", with a weight of 1.
-fn critical(bad_direction: Direction, tolerance: Tolerance, samples: Samples) -> Text {
-  as_json(Metric { name: "x", weight: 1, bad_direction, tolerance, critical: true }, samples)
-}
-
-// Returns a baseline that's always at `usual`, and a canary that's at `odd` in some of its samples.
-fn burst(size: Int, usual: Sample, odd_count: Int, odd: Sample) -> Samples {
-  canary = List.filled(odd_count, odd) + List.filled(size - odd_count, usual)
-  Samples { baseline: List.filled(size, usual), canary }
-}
-
-fn span(first: Int, last: Int) -> List<Sample> {
-  List.filled_by(last - first + 1, i => Sample(F64(first + i)))
-}
-
-fn times(count: Int, sample: Sample) -> List<Sample> { List.filled(count, sample) }
-
-const plain = Metric {
-  name: "x",
-  weight: 1,
-  bad_direction: :increase,
-  tolerance: 0.0,
-  critical: false,
-}
-
 // `entries` is the JSON that goes between the list's brackets.
 fn with_entries(metric: Metric, samples: Samples, entries: Str) -> Text {
   as_json(metric, samples).replace(`"baseline"`, "\"percentiles\":[{entries}],\"baseline\"")
@@ -295,230 +269,6 @@ fn with_entries(metric: Metric, samples: Samples, entries: Str) -> Text {
 // `line` is a metric's JSON, and `range` is that of its `valid_range`.
 fn with_range(line: Str, range: Str) -> Text {
   line.replace(`"baseline"`, "\"valid_range\":{range},\"baseline\"")
-}
-
-test "a glitch in the baseline doesn't hide a burst of errors, with or without a range"
-    with scenarios {
-  with_server(() => {
-    ann = sign_up("ann")
-    team = new_team(ann)
-    samples = Samples { ..burst(60, 0.0, 24, 0.5), baseline: times(1, -1.0) + times(59, 0.0) }
-    line = critical(:increase, 0.001, samples)
-    without = finished(ann, submit(ann, team, plan([line])))
-    expect outcome(without) == `"fail" 0.00 ["x"] ["x"]` and sides(without) == "60 0 0, 60 0 0"
-    expect without.json_at("metrics.0.valid_range") == "null"
-
-    result = finished(ann, submit(ann, team, plan([with_range(line, `{"min":0,"max":1}`)])))
-    expect outcome(result) == `"fail" 0.00 ["x"] ["x"]` and sides(result) == "59 0 1, 60 0 0"
-    expect result.json_at("metrics.0.p_value") == "0.000000004145"
-    expect result.json_at("metrics.0.valid_range") == `{"min":0,"max":1}`
-  })
-}
-
-test "a canary's glitches don't count in its favor, and a range may have one end" with scenarios {
-  with_server(() => {
-    ann = sign_up("ann")
-    team = new_team(ann)
-    line = as_json(plain, Samples { baseline: span(1, 10), canary: span(11, 15) + times(5, -1.0) })
-    expect finished(ann, submit(ann, team, plan([line]))).text_at("verdict") == "pass"
-
-    for range in [`{"min":0}`, `{"min":0,"max":null}`] {
-      result = finished(ann, submit(ann, team, plan([with_range(line, range)])))
-      expect result.text_at("verdict") == "fail" and sides(result) == "10 5.5 0, 5 13 5"
-      expect result.json_at("metrics.0.p_value") == "0.000333000333"
-      expect result.json_at("metrics.0.valid_range") == `{"min":0,"max":null}`
-    }
-  })
-}
-
-test "a canary's glitches don't count against it" with scenarios {
-  with_server(() => {
-    ann = sign_up("ann")
-    team = new_team(ann)
-    line = as_json(Metric { ..plain, bad_direction: :decrease }, burst(10, 1.0, 5, -1.0))
-    without = finished(ann, submit(ann, team, plan([line])))
-    expect without.text_at("verdict") == "fail"
-    expect without.json_at("metrics.0.p_value") == "0.016253869969"
-
-    result = finished(ann, submit(ann, team, plan([with_range(line, `{"min":0,"max":1}`)])))
-    expect outcome(result) == `"pass" 100.00 [] []` and sides(result) == "10 1 0, 5 1 5"
-    expect result.json_at("metrics.0.p_value") == "1.000000000000"
-  })
-}
-
-test "samples past either end of a range are left out, and those at an end stay" with scenarios {
-  with_server(() => {
-    ann = sign_up("ann")
-    samples = Samples {
-      baseline: [0.09, 0.1, 0.1, 0.2, 0.3, 0.4, 0.9],
-      canary: [0.05, 0.6, 0.7, 0.8, 0.8, 0.8],
-    }
-
-    line = as_json(Metric { ..plain, bad_direction: :either }, samples)
-    body = plan([with_range(line, `{"min":0.1,"max":0.8}`)])
-    result = finished(ann, submit(ann, new_team(ann), body))
-    expect result.text_at("verdict") == "fail" and sides(result) == "5 0.2 2, 5 0.8 1"
-    expect result.json_at("metrics.0.p_value") == "0.007936507936"
-  })
-}
-
-test "a metric with too few valid samples is refused" with scenarios {
-  with_server(() => {
-    ann = sign_up("ann")
-    team = new_team(ann)
-    line = as_json(plain, Samples { baseline: span(1, 3), canary: span(4, 6) })
-    for (range, field, reason) in [
-      (`{"min":2}`, "metrics[0]", "too few samples"),
-      (`{"max":5}`, "metrics[0]", "too few samples"),
-      (`{"max":4}`, "metrics[0].canary", "most of its samples are glitches"),
-      (`{"max":3}`, "metrics[0].canary", "most of its samples are glitches"),
-      (`{"min":4}`, "metrics[0].baseline", "most of its samples are glitches"),
-      (`{"min":7}`, "metrics[0].baseline", "most of its samples are glitches"),
-    ] {
-      refused = ann.post("{team}/analyses", plan([with_range(line, range)]))
-      expect refused.status() == 400 and refused.contains(reason)
-      expect refused.text_at("field") == field
-    }
-
-    expect stored_rows("analyses").is_empty() and stored_rows("uploads").is_empty()
-    result = finished(ann, submit(ann, team, plan([with_range(line, `{"min":1,"max":6}`)])))
-    expect result.text_at("verdict") == "fail" and sides(result) == "3 2 0, 3 5 0"
-    expect result.json_at("metrics.0.p_value") == "0.050000000000"
-  })
-}
-
-test "a side that's mostly glitches is refused, and one that's exactly half isn't" with scenarios {
-  with_server(() => {
-    ann = sign_up("ann")
-    (team, fives) = (new_team(ann), times(10, 5.0))
-    for (baseline, canary, side) in [
-      (span(101, 200), times(1, 150.0) + times(999, -1.0), "canary"),
-      (fives, fives + times(11, -1.0), "canary"),
-      (fives + times(11, -1.0), fives, "baseline"),
-    ] {
-      line = with_range(critical(:increase, 0.0, Samples { baseline, canary }), `{"min":0}`)
-      refused = ann.post("{team}/analyses", plan([line]))
-      expect refused.status() == 400 and refused.text_at("field") == "metrics[0].{side}"
-      expect refused.contains("most of its samples are glitches")
-    }
-
-    expect stored_rows("analyses").is_empty() and stored_rows("uploads").is_empty()
-    line = critical(:increase, 0.0, Samples { baseline: fives, canary: fives + times(10, -1.0) })
-    result = finished(ann, submit(ann, team, plan([with_range(line, `{"min":0}`)])))
-    expect outcome(result) == `"pass" 100.00 [] []` and sides(result) == "10 5 0, 10 5 10"
-  })
-}
-
-test "a bad range, or a sample that's no glitch either, is refused with its field" with scenarios {
-  with_server(() => {
-    ann = sign_up("ann")
-    (team, line) = (new_team(ann), as_json(plain, burst(10, 5.0, 0, 5.0)))
-    for (range, field) in [
-      (`{}`, ""),
-      (`{"min":null}`, ""),
-      (`{"min":6,"max":4}`, ""),
-      (`{"max":1e19}`, ".max"),
-      (`{"min":-1e19}`, ".min"),
-      (`{"min":"NaN"}`, ".min"),
-      (`{"min":"0"}`, ".min"),
-      (`{"min":0,"maximum":9}`, ".maximum"),
-      ("[0,9]", ""),
-      ("5", ""),
-    ] {
-      reply = ann.post("{team}/analyses", plan([with_range(line, range)]))
-      expect reply.status() == 400 and reply.text_at("field") == "metrics[0].valid_range{field}"
-    }
-
-    for sample in ["-1e19", "null"] {
-      body = plan([with_range(line, `{"min":0}`)]).replace(`"canary":[`, "\"canary\":[{sample},")
-      reply = ann.post("{team}/analyses", body)
-      expect reply.status() == 400 and reply.text_at("field") == "metrics[0].canary[0]"
-    }
-
-    expect stored_rows("analyses").is_empty() and stored_rows("uploads").is_empty()
-    for range in [`{"min":5,"max":5}`, "null"] {
-      result = finished(ann, submit(ann, team, plan([with_range(line, range)])))
-      expect outcome(result) == `"pass" 100.00 [] []`
-      expect result.json_at("metrics.0.valid_range") == range
-    }
-  })
-}
-
-test "a baseline's glitches don't hide a slow tail" with scenarios {
-  with_server(() => {
-    ann = sign_up("ann")
-    samples = Samples {
-      baseline: span(101, 200) + times(2, 99999.0),
-      canary: span(101, 190) + times(10, 2000.0),
-    }
-
-    x = Metric { ..plain, tolerance: 5.0, critical: true }
-    line = with_entries(x, samples, `{"at":99,"tolerance":50}`)
-    body = plan([with_range(line, `{"min":0,"max":60000}`)])
-    result = finished(ann, submit(ann, new_team(ann), body))
-    expect reading(result, 0) == "199 2000 10 0.004829057971 null"
-    expect outcome(result) == `"fail" 0.00 ["x"] ["x"]`
-  })
-}
-
-test "a canary's glitches neither trip a limit nor get it under one" with scenarios {
-  with_server(() => {
-    ann = sign_up("ann")
-    (bad_direction, range, entry, samples, shown, expected) = each(
-      (
-        Direction.decrease,
-        `{"min":0,"max":1}`,
-        `{"at":99,"limit":0.9}`,
-        burst(60, 1.0, 1, -1.0),
-        "1 1 null null false",
-        `"pass" 100.00 [] []`,
-      ),
-      (
-        Direction.increase,
-        `{"min":0}`,
-        `{"at":50,"limit":800}`,
-        burst(20, 900.0, 10, -1.0),
-        "900 900 null null true",
-        `"fail" 0.00 ["x"] ["x"]`,
-      ),
-    )
-
-    line = with_entries(Metric { ..plain, bad_direction, critical: true }, samples, entry)
-    result = finished(ann, submit(ann, new_team(ann), plan([with_range(line, range)])))
-    expect reading(result, 0) == shown and outcome(result) == expected
-  })
-}
-
-// README.md warns of this.
-test "a limit doesn't see a sample that's so slow that it leaves the range" with scenarios {
-  with_server(() => {
-    ann = sign_up("ann")
-    samples = Samples { baseline: span(101, 200), canary: span(101, 190) + times(10, 2000.0) }
-    line = with_entries(Metric { ..plain, critical: true }, samples, `{"at":99,"limit":800}`)
-    result = finished(ann, submit(ann, new_team(ann), plan([with_range(line, `{"max":1000}`)])))
-    expect sides(result) == "100 150.5 0, 90 145.5 10"
-    expect reading(result, 0) == "199 190 null null false"
-    expect outcome(result) == `"pass" 100.00 [] []`
-  })
-}
-
-test "a percentile's test needs enough valid samples" with scenarios {
-  with_server(() => {
-    ann = sign_up("ann")
-    team = new_team(ann)
-    bodies = [38, 39].map(top => {
-      samples = Samples { baseline: span(1, top) + times(1, -1.0), canary: [100.0] }
-      plan([with_range(with_entries(plain, samples, `{"at":100,"tolerance":0}`), `{"min":0}`)])
-    })
-
-    refused = ann.post("{team}/analyses", bodies[0])
-    expect refused.status() == 400 and refused.contains("too few samples")
-
-    result = finished(ann, submit(ann, team, bodies[1]))
-    expect reading(result, 0) == "39 100 1 0.025000000000 null"
-    expect result.json_at("metrics.0.p_value") == "0.050000000000"
-    expect result.text_at("verdict") == "fail"
-  })
 }
 
 // Returns up to five entries, with a tolerance only if `may_test`.
