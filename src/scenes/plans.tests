@@ -52,3 +52,8 @@ pub fn marginal_plan() -> Plan {
     shifted("cpu", 3, 3),
   ])
 }
+
+// On a slow disk, each of these metrics takes a while to score.
+pub fn long_plan(metric_count: Int) -> Plan {
+  plan_of(List.filled_by(metric_count, i => shifted("metric {i}", 1, 0)))
+}
