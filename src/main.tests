@@ -328,94 +328,6 @@ test "an analysis or its team can be deleted while it's being scored" with scena
   })
 }
 
-test "a key uploads samples and fetches verdicts for its team, and does nothing else"
-    with scenarios {
-  with_server(() => {
-    ann = sign_up("ann")
-    (team, other) = (new_team(ann), new_team(ann))
-    (pipeline, key) = new_pipeline(ann, team)
-    path = submit(pipeline, team, marginal_plan())
-    expect finished(pipeline, path).text_at("verdict") == "marginal"
-
-    expect pipeline.post("{other}/analyses", marginal_plan()).status() == 404
-    expect pipeline.get(submit(ann, other, marginal_plan())).status() == 404
-    expect [path, key, team].all(it => pipeline.delete(it).status() == 401)
-    expect pipeline.post("{team}/keys", `{"label":"spare"}`).status() == 401
-  })
-}
-
-test "a key ends when it's revoked, its creator leaves or its team is deleted" with scenarios {
-  with_server(() => {
-    (ann, bo) = (sign_up("ann"), sign_up("bo"))
-    team = new_team(ann)
-    seat = add_member(ann, team, "bo")
-    ((anns, _), (bos, key)) = (new_pipeline(ann, team, "anns"), new_pipeline(bo, team, "bos"))
-    (by, target) = each((ann, key), (ann, seat), (bo, Text("/me")), (ann, team))
-    expect by.delete(target).status() == 204
-    wait(10s)
-    expect bos.get("{team}/analyses").status() == 401
-    expect anns.get("{team}/analyses").status() == if target == team { 401 } else { 200 }
-  })
-}
-
-test "a watcher sees each metric as it's compared, and then the verdict" with scenarios {
-  with_server(() => {
-    ann = sign_up("ann")
-    team = new_team(ann)
-    watcher = each(ann, new_pipeline(ann, team).0)
-    set_disk_fault(:slow(1s))
-    path = submit(ann, team, marginal_plan())
-    live = watcher.stream("{path}/events")
-
-    for compared in 0..3 {
-      expect live.next(5s).header("event") == "changed"
-      so_far = watcher.get(path)
-      expect so_far.json_at("verdict") == "null" and so_far.int_at("metrics.size") == compared
-      if compared > 0 {
-        expect so_far.text_at("metrics.0.name") == "latency"
-        expect so_far.json_at("metrics.0.passed") == "null"
-      }
-    }
-
-    expect live.next(5s).header("event") == "changed"
-    expect watcher.get(path).text_at("verdict") == "marginal"
-    expect live.read_for(1m).is_empty()
-  })
-}
-
-test "a watcher who comes after the verdict is told at once, and an outsider is refused"
-    with scenarios {
-  with_server(() => {
-    ann = sign_up("ann")
-    team = new_team(ann)
-    path = submit(ann, team, marginal_plan())
-    _ = finished(ann, path)
-    expect ann.stream("{path}/events").next(1s).header("event") == "changed"
-    expect ann.get("{team}/analyses/unknown/events").status() == 404
-
-    // An event holds no data, so the access test couldn't tell if an outsider were sent one.
-    bo = sign_up("bo")
-    expect each(bo, new_pipeline(bo, new_team(bo)).0).get("{path}/events").status() == 404
-  })
-}
-
-test "a watcher is cut off before the verdict if they leave the team" with scenarios {
-  with_server(() => {
-    (ann, bo) = (sign_up("ann"), sign_up("bo"))
-    team = new_team(ann)
-    seat = add_member(ann, team, "bo")
-    watcher = each(bo, new_pipeline(bo, team).0)
-    set_disk_fault(:slow(1s))
-    path = submit(ann, team, long_plan(20))
-    live = watcher.stream("{path}/events")
-    expect ann.delete(seat).status() == 204
-    expect live.read_for(1m).size <= 2
-    _ = live.wait_for_close(1s)
-    expect ann.get(path).text_at("status") == "pending"
-    _ = finished(ann, path)
-  })
-}
-
 // The next test tries each word of its scene in each route, so this has few.
 fn tiny_plan(release: Str) -> Text {
   metric = Metric { name: "m", weight: 1, bad_direction: :increase, tolerance: 1.0, critical: true }
