@@ -19,6 +19,10 @@ import ./scoring { Alpha, Comparison, Metric, MetricName, Score, Summary, Thresh
 
 pub fn with_server(scene: fn()) { scenarios.run(main, scene) }
 
+pub fn with_workers(count: Int, scene: fn()) {
+  scenarios.run(main, settings: ["WORKERS={count}"], scene)
+}
+
 // Returns a metric whose baseline is 0 to 19, and whose canary is `shift` higher.
 fn metric(name: Str, weight: Int, shift: Int, critical: Bool = false) -> Text {
   json.object()
@@ -36,70 +40,11 @@ fn plan(metrics: [Text], release: Str = "v1") -> Text {
   "\{\"release\":\"{release}\",\"metrics\":[{metrics.join(",")}]}"
 }
 
-// Memory regresses, and has a fifth of the weight.
-fn marginal_plan(release: Str = "v1") -> Text {
-  plan(
-    [metric("latency", 5, 0, critical: true), metric("memory", 2, 30), metric("cpu", 3, 3)],
-    release,
-  )
-}
-
 // Returns the new analysis's path.
 fn submit(client: TestClient, team: Str, body: Str) -> Text {
   reply = client.post("{team}/analyses", body)
   expect reply.status() == 202 and reply.text_at("status") == "pending"
   "{team}/analyses/{reply.text_at("id")}"
-}
-
-test "a team's analyses are listed newest first, until they're deleted" with scenarios {
-  with_server(() => {
-    ann = sign_up("ann")
-    team = new_team(ann)
-    paths = ["v1", "v2", "v3"].map(release => submit(ann, team, marginal_plan(release)))
-    page = ann.get("{team}/analyses?limit=2")
-    expect page.int_at("analyses.size") == 2 and page.text_at("analyses.0.release") == "v3"
-    expect ann.get("{team}/analyses?from={page.text_at("next")}").text_at("analyses.0.release")
-      == "v1"
-
-    expect ann.delete(paths[0]).status() == 204
-    expect ann.get(paths[0]).status() == 404 and ann.get(paths[1]).text_at("release") == "v2"
-    expect ann.delete(team).status() == 204
-    expect stored_rows("analyses").is_empty() and stored_rows("uploads").is_empty()
-  })
-}
-
-test "a retried upload gets the first reply, even if its analysis has been deleted" with scenarios {
-  with_server(() => {
-    ann = sign_up("ann")
-    (team, retrying) = (new_team(ann), ann.with_header("idempotency-key", "k"))
-    path = submit(retrying, team, marginal_plan())
-    expect ann.delete(path).status() == 204
-    wait(23h)
-    expect submit(retrying, team, marginal_plan()) == path
-    expect ann.get(path).status() == 404 and stored_rows("analyses").is_empty()
-  })
-}
-
-test "a bad upload is refused with the field that's wrong" with scenarios {
-  with_server(() => {
-    ann = sign_up("ann")
-    team = new_team(ann)
-    for (good, bad, field) in [
-      (`"critical":true,`, "", "metrics[0].critical"),
-      (`"weight":2`, `"weight":-2`, "metrics[1].weight"),
-      (`"tolerance":1`, `"tolerance":-1`, "metrics[0].tolerance"),
-      (`"increase"`, `"up"`, "metrics[0].bad_direction"),
-      ("[30,", "[1e19,", "metrics[1].canary[0]"),
-      (`"cpu"`, `"memory"`, "metrics[2].name"),
-      (`"v1"`, `"v1","thresholds":{"alpha":0}`, "thresholds.alpha"),
-      (`"v1"`, `"v1","thresholds":{"pass_score":50}`, "thresholds"),
-    ] {
-      reply = ann.post("{team}/analyses", marginal_plan().replace(good, bad))
-      expect reply.status() == 400 and reply.text_at("field") == field
-    }
-
-    expect stored_rows("analyses").is_empty()
-  })
 }
 
 // Returns a metric with every field drawn at random, and enough valid samples for any alpha.
@@ -260,71 +205,6 @@ test "any plan gets the reply that scoring it directly would give, even across a
           .put("passed", finding.passed)
           .finish()
     }
-  })
-}
-
-// This runs many times, each with a different fault: a crash, a power loss, a full disk or a failed
-// sync, at each write and sync in turn.
-test "whatever fails, an accepted analysis gets its verdict, and a retry doesn't add another"
-    with scenarios {
-  set_time_limit(5m)
-  with_server(() => {
-    ann = sign_up("ann")
-    (team, retrying) = (new_team(ann), ann.with_header("idempotency-key", "k"))
-    first = simulate(() => {
-      reply = retrying.post("{team}/analyses", marginal_plan())
-      wait(1s)
-      reply
-    })
-
-    if first.end is :status(202) { _ = finished(ann, "{team}/analyses/{first.text_at("id")}") }
-    result = finished(ann, submit(retrying, team, marginal_plan()))
-    expect result.json_at("score") == "80.00" and result.int_at("metrics_compared") == 3
-    expect ann.get("{team}/analyses").int_at("analyses.size") == 1
-  })
-}
-
-fn long_plan(metrics: Int) -> Text {
-  plan(List.filled_by(metrics, i => metric("metric {i}", 1, 0)))
-}
-
-// A slow disk makes each metric take a while.
-test "one team's backlog doesn't hold up another team" with scenarios {
-  scenarios.run(main, settings: ["WORKERS=2"], () => {
-    (ann, bo) = (sign_up("ann"), sign_up("bo"))
-    (busy, quiet) = (new_team(ann), new_team(bo))
-    set_disk_fault(:slow(100ms))
-    _ = tasks.map_index(12, _ => submit(ann, busy, long_plan(20)))
-    _ = finished(bo, submit(bo, quiet, marginal_plan()))
-
-    // Bo waited only for the two that had already started.
-    expect ann.get("{busy}/analyses").body.count(`"finished"`) <= 2
-    expect becomes_true(10m, () => ann.get("{busy}/analyses").body.count(`"finished"`) == 12)
-  })
-}
-
-test "a team can't have more than 50 analyses pending" with scenarios {
-  with_server(() => {
-    ann = sign_up("ann")
-    (team, other) = (new_team(ann), new_team(ann))
-    set_disk_fault(:slow(100ms))
-    statuses = tasks.map_index(52, _ => ann.post("{team}/analyses", long_plan(20)).status())
-    expect statuses.count(status => status == 202) == 50 and statuses.has(429)
-    _ = submit(ann, other, marginal_plan())
-  })
-}
-
-test "an analysis or its team can be deleted while it's being scored" with scenarios {
-  with_server(() => {
-    ann = sign_up("ann")
-    (team, since) = (new_team(ann), checkpoint())
-    set_disk_fault(:slow(100ms))
-    path = submit(ann, team, long_plan(20))
-    wait(500ms)
-    expect ann.delete(each(path, team)).status() == 204
-    wait(1m)
-    expect stored_rows("analyses").is_empty() and stored_rows("uploads").is_empty()
-    expect not since.was_logged("fail")
   })
 }
 

@@ -1,5 +1,6 @@
-// How a scene writes a plan. These types are looser than the server's, and what may be left out is
-// given as JSON, so that a scene can send what a pipeline might, right or wrong.
+// How a scene writes a plan. These types are looser than the server's, so that a scene can send
+// what a pipeline might, right or wrong. Thresholds, percentiles and a range are given as JSON, and
+// a field that's none is left out.
 import json
 import ../numbers { span, times }
 
@@ -11,7 +12,7 @@ pub data PlanMetric {
   weight: F64 = 1.0,
   bad_direction: Text = "increase",
   tolerance: F64 = 0.0,
-  critical: Bool = true,
+  critical: Bool? = true,
   percentiles: Text? = none,
   valid_range: Text? = none,
   baseline: List<F64> = times(10, 5.0),
@@ -32,7 +33,7 @@ fn PlanMetric.as_json(self) -> Text {
     .put("weight", @weight)
     .put("bad_direction", @bad_direction)
     .put("tolerance", @tolerance)
-    .put("critical", @critical)
+  if @critical is some(critical) { object = object.put("critical", critical) }
   if @percentiles is some(entries) { object = object.raw("percentiles", entries) }
   if @valid_range is some(range) { object = object.raw("valid_range", range) }
   object.put("baseline", @baseline).put("canary", @canary).finish()
