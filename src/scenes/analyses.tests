@@ -2,8 +2,9 @@
 import tasks
 import server/scenarios { set_disk_fault, stored_rows, wait }
 import ../main { with_server }
-import ../numbers { span }
+import ../numbers { span, times }
 import ./plans { long_plan, marginal_plan, plan_of, Plan, PlanMetric }
+import ./replies { full_pass, outcome }
 import ./steps { has_no_analysis_rows, new_team, sign_up, submit, upload, with_team }
 
 with scenarios
@@ -66,5 +67,38 @@ test "a bad upload is refused with the field that's wrong" {
     }
 
     expect has_no_analysis_rows()
+  })
+}
+
+test "a plan is refused for its first faulty metric: by its name, its percentiles, then glitches" {
+  with_team(team => {
+    first = PlanMetric {}
+    var second = PlanMetric {
+      percentiles: `[{"at":99,"limit":9},{"at":99,"limit":9}]`,
+      valid_range: `{"min":0}`,
+      canary: times(10, 5.0) + times(11, -1.0),
+    }
+
+    expect team.refusal(plan_of([first, second])).text_at("field") == "metrics[1].name"
+    second.name = "y"
+    expect team.refusal(plan_of([first, second])).text_at("field") == "metrics[1].percentiles[1].at"
+    second.percentiles = none
+    expect team.refusal(plan_of([first, second])).text_at("field") == "metrics[1].canary"
+
+    refused = team.refusal(plan_of([PlanMetric { baseline: [5.0], canary: [5.0] }, second]))
+    expect refused.text_at("field") == "metrics[0]" and refused.contains("too few samples")
+  })
+}
+
+test "an upload has at most 200 metrics, and a metric's name at most 200 bytes" {
+  with_team(team => {
+    metrics = List.filled_by(201, at => PlanMetric { name: "metric {at}" })
+    expect outcome(team.score(plan_of(metrics[..200]))) == full_pass
+    expect team.refusal(plan_of(metrics)).text_at("field") == "metrics"
+
+    name = "é".repeat(100)
+    expect team.score(plan_of([PlanMetric { name }])).text_at("metrics.0.name") == name
+    too_long = PlanMetric { name: "{name}x" }
+    expect team.refusal(plan_of([too_long])).text_at("field") == "metrics[0].name"
   })
 }

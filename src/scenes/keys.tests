@@ -1,7 +1,7 @@
 // The keys that a team gives its pipelines.
 import server/scenarios { wait }
 import ../main { with_server }
-import ./plans { marginal_plan }
+import ./plans { marginal_plan, Plan }
 import ./steps { add_member, finished, new_pipeline, new_team, sign_up, submit, upload }
 
 with scenarios
@@ -32,5 +32,19 @@ test "a key ends when it's revoked, its creator leaves or its team is deleted" {
     wait(10s)
     expect bos.get("{team}/analyses").status() == 401
     expect anns.get("{team}/analyses").status() == if target == team { 401 } else { 200 }
+  })
+}
+
+test "an idempotency key can't be reused for another plan, but each of a team's keys has its own" {
+  with_server(() => {
+    ann = sign_up("ann")
+    team = new_team(ann)
+    first = new_pipeline(ann, team, "first").0.with_header("idempotency-key", "k")
+    second = new_pipeline(ann, team, "second").0.with_header("idempotency-key", "k")
+    path = submit(first, team, marginal_plan())
+
+    reused = upload(first, team, Plan { ..marginal_plan(), release: "v2" })
+    expect reused.status() == 409 and reused.text_at("error") == "key_reused"
+    expect submit(second, team, marginal_plan()) != path
   })
 }

@@ -98,6 +98,20 @@ test "a limit fails a metric whose baseline is as bad, but not until the analysi
   })
 }
 
+test "a limit below zero fails a canary that falls past it" {
+  with_team(team => {
+    metric = PlanMetric {
+      bad_direction: "decrease",
+      percentiles: `[{"at":75,"limit":-5}]`,
+      baseline: [-9.0, -4.0, 1.0, 2.0, 3.0],
+      canary: [-8.0, -6.0, 1.0, 5.0],
+    }
+
+    result = team.score(plan_of([metric]))
+    expect reading(result, 0) == "-4 -6 null null true" and outcome(result) == vetoed
+  })
+}
+
 test "a metric with several tests takes one place in Holm's order" {
   with_team(team => {
     one_test = PlanMetric { name: "y", critical: false, baseline: span(1, 10), canary: span(5, 14) }

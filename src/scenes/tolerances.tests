@@ -92,3 +92,18 @@ test "a tolerance stops at the best value that it reaches, if the baseline repea
     }
   })
 }
+
+// README.md warns of this.
+test "a metric whose tolerance is wider than its range is accepted, and passes at its worst" {
+  with_team(team => {
+    metric = PlanMetric {
+      tolerance: 5.0,
+      valid_range: `{"min":0,"max":1}`,
+      baseline: times(60, 0.0),
+      canary: times(60, 1.0),
+    }
+
+    result = team.score(plan_of([metric]))
+    expect result.json_at("metrics.0.p_value") == "1.000000000000" and outcome(result) == full_pass
+  })
+}

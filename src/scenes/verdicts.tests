@@ -2,7 +2,7 @@
 import server/scenarios { stored_rows }
 import ../numbers { span, times }
 import ./plans { marginal_plan, plan_of, shifted, Plan, PlanMetric }
-import ./replies { full_pass, outcome, vetoed }
+import ./replies { full_pass, outcome, sides, vetoed }
 import ./steps { with_team }
 
 with scenarios
@@ -145,5 +145,59 @@ test "strays beside a few common values don't turn a small canary's verdict" {
     expect outcome(result) == expected
     expect result.json_at("metrics.0.p_value").to_float() is some(shown)
       and (shown - true_p_value).abs() <= true_p_value / 10.0
+  })
+}
+
+test "samples below zero are ranked and summarized like any others" {
+  with_team(team => {
+    metric = PlanMetric { baseline: [-9.0, -4.0, 1.0, 2.0, 3.0], canary: [-8.0, -6.0, 1.0, 5.0] }
+    result = team.score(plan_of([metric]))
+    expect sides(result) == "5 1 0, 4 -2.5 0" and outcome(result) == full_pass
+    expect result.json_at("metrics.0.p_value") == "0.579365079365"
+  })
+}
+
+// So `decrease` can't be worked out as an `increase` of the negated samples.
+test "an estimated p-value is doubled for either, and isn't quite the same when it's mirrored" {
+  with_team(team => {
+    (baseline, canary) = (times(30, 0.0) + span(1, 30), times(15, 0.0) + span(1, 45))
+    negated = PlanMetric { baseline: baseline.map(it => -it), canary: canary.map(it => -it) }
+    for (metric, p_value) in [
+      (PlanMetric { baseline, canary }, "0.000115702396"),
+      (PlanMetric { bad_direction: "either", baseline, canary }, "0.000231404792"),
+      (PlanMetric { ..negated, bad_direction: "decrease" }, "0.000115718725"),
+    ] {
+      result = team.score(plan_of([metric]))
+      expect result.json_at("metrics.0.p_value") == p_value and outcome(result) == vetoed
+    }
+  })
+}
+
+// README.md warns of this.
+test "a canary that moves both ways at once can pass a metric that's bad on either" {
+  with_team(team => {
+    metric = PlanMetric {
+      bad_direction: "either",
+      baseline: times(50, 100.0),
+      canary: times(25, 0.0) + times(25, 200.0),
+    }
+
+    result = team.score(plan_of([metric]))
+    expect result.json_at("metrics.0.p_value") == "1.000000000000" and outcome(result) == full_pass
+  })
+}
+
+// README.md warns of this.
+test "where samples tie, making one canary sample worse can turn a fail into a pass" {
+  with_team(team => {
+    baseline = times(2, 0.0) + times(8, 2.0)
+    for (last, p_value, expected) in [
+      (3.0, "0.030185758513", vetoed),
+      (5000.0, "0.058049535603", full_pass),
+    ] {
+      canary = times(1, 0.0) + times(5, 2.0) + times(3, 3.0) + [last]
+      result = team.score(plan_of([PlanMetric { baseline, canary }]))
+      expect result.json_at("metrics.0.p_value") == p_value and outcome(result) == expected
+    }
   })
 }
