@@ -3,7 +3,7 @@
 //
 // It works in whole numbers. Near 1, the chances of two neighboring counts can differ by less than
 // a float's error, and a higher count could then get the higher p-value.
-import ./rank_sum { Fraction, Probability }
+import ./probability { Probability }
 
 // Of the baseline's samples from best to worst, the one in `place` is the mark. The first is 1.
 pub data Race { baseline_size: Size, place: Size, canary_size: Size }
@@ -15,7 +15,7 @@ pub fn p_value(race: Race, count: Size) -> Probability {
   require count <= race.canary_size
 
   weights = weights_of_counts(race)
-  to_probability(weights[count..].sum(), weights.sum())
+  probability.from_share(weights[count..].sum(), weights.sum())
 }
 
 pub proof fn higher_count_is_no_likelier(race: Race, lower: Size, higher: Size) {
@@ -64,11 +64,4 @@ fn odds(race: Race, count: Int) -> (Int, Int) {
   (before, after) = (race.place - 1, race.baseline_size - race.place)
   rest = race.canary_size - count
   ((count + 1 + after) * rest, (count + 1) * (rest + before))
-}
-
-// As in rank_sum.stet, the share is raised by 1e-13 of itself and rounded down, so that an exact
-// 1/20 is 0.05 even if it came out just short.
-fn to_probability(part: i128, whole: i128) -> Probability {
-  last_place = (whole - whole / 10_000_000_000_000) / 1_000_000_000_000
-  Fraction.units(Int(part / last_place))
 }

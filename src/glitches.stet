@@ -1,5 +1,5 @@
 // Tells a metric's valid samples from its monitor's glitches, such as a -1 for "no reading".
-import ./rank_sum { fixed_point, Sample, Samples }
+import ./measurements { fixed_point, Sample, Samples }
 
 // The values that can be real. It includes its ends.
 pub data ValidRange { min: Sample? = none, max: Sample? = none }

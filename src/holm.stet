@@ -1,6 +1,6 @@
 // Holm's step-down correction, which keeps the chance of any false alarm in a whole family of tests
 // within the level that the adjusted p-values are compared with.
-import ./rank_sum { Probability }
+import ./probability { Probability }
 
 // The smallest p-value is multiplied by the number of tests, the next by one less, and so on. Each
 // is then raised to the one before it, and capped at 1.

@@ -1,6 +1,6 @@
 // The ways in which tests write samples, and whole numbers of any size.
 import big { Nat }
-import ./rank_sum { Sample, Samples }
+import ./measurements { Sample, Samples }
 
 // Returns each whole number from `first` to `last`.
 pub fn span(first: Int, last: Int) -> List<F64> {

@@ -1,6 +1,7 @@
 // Judges one metric by its percentiles: against the baseline's, and against fixed limits.
 import ./exceedance { Race }
-import ./rank_sum { fixed_point, Direction, Probability, Sample, Samples, Tolerance }
+import ./measurements { fixed_point, Direction, Sample, Samples, Tolerance }
+import ./probability { Probability }
 
 pub type Percent = Decimal(2) where 50 <= it <= 100
 

@@ -2,21 +2,10 @@
 // worse than the baseline once it's been moved by a tolerance.
 import ./estimate
 import ./forgive
+import ./measurements { fixed_point, Direction, Samples, Tolerance }
+import ./probability { Probability }
 import ./ranks
 import ./splits { ln_factorial }
-
-pub type Sample = F64 where -1e18 <= it <= 1e18, "must be from -1e18 to 1e18"
-pub type Tolerance = F64 where 0.0 <= it <= 1e18, "must be from 0 to 1e18"
-
-pub data Samples { baseline: List<Sample>, canary: List<Sample> }
-  where not baseline.is_empty() and not canary.is_empty()
-
-// The direction in which change is bad.
-pub type Direction = increase | decrease | either
-
-// A p-value is rounded once, so that all that's worked out from it is exact.
-pub type Fraction = Decimal(12)
-pub type Probability = Fraction where 0 <= it <= 1
 
 // This keeps an exact count to about a millisecond.
 const max_counting_steps = 50_000
@@ -31,7 +20,7 @@ pub fn p_value(
   baseline = samples.baseline.map(fixed_point).sorted()
   canary = samples.canary.map(fixed_point).sorted()
   margin = fixed_point(tolerance)
-  to_probability(match bad {
+  probability.from_float(match bad {
     :increase => p_of_exceeding(forgive.increase(canary, baseline, margin), baseline, max_steps)
     :decrease => p_of_exceeding(baseline, forgive.decrease(canary, baseline, margin), max_steps)
     :either => {
@@ -47,17 +36,9 @@ pub fn p_value(
 // than all of the baseline's by more than the tolerance.
 pub fn p_value_of_worst_canary(samples: Samples, bad: Direction) -> Probability {
   sides = if bad is :either { 2.0 } else { 1.0 }
-  to_probability(sides * splits.chance_of_no_overlap(samples.canary.size, samples.baseline.size))
-}
-
-// Returns the number as it was written, in units of 1e-18, and drops any smaller digits. Adding a
-// tolerance in floats would break ties: 0.1 + 0.7 comes to less than 0.8.
-pub fn fixed_point(number: Sample) -> i128 {
-  (digits, exponent) = number.decimal_digits() else panic("a sample is finite")
-  var units = i128(digits)
-  for _ in -18..exponent { units *= 10 }
-  for _ in exponent..-18 { units /= 10 }
-  units
+  probability.from_float(
+    sides * splits.chance_of_no_overlap(samples.canary.size, samples.baseline.size)
+  )
 }
 
 // Returns the one-sided p-value for "`high` tends to exceed `low`". Both are in ascending order.
@@ -82,15 +63,4 @@ fn approximate_p(high: [Int], low: [Int], pool: [Int]) -> F64 {
 fn ln_orderings(ascending: [Int]) -> F64 {
   ties = ascending.chunks_by(value => value)
   ln_factorial(ascending.size) - ties.sum(tie => ln_factorial(tie.size))
-}
-
-// A counted chance can come out just short, as 1/20 might at 0.04999999999999999, so it's raised by
-// this share of itself before it's rounded down. Any multiple of it that was within an alpha of up
-// to 0.5 gains at most a twentieth of the last place, which is too little to lift it over.
-const float_error = 1e-13
-
-// It rounds down, since Holm's method would multiply any excess, and pass a metric that's exactly
-// at alpha. Twice a one-sided p-value can be over 1, and the two-sided one is then 1.
-fn to_probability(p: F64) -> Probability {
-  Fraction.from_float(min(p * (1.0 + float_error), 1.0), :down) else panic("a p-value is finite")
 }

@@ -1,6 +1,7 @@
 import big { Nat }
 import random
 import ./numbers { floats, from_tenths, quotient, samples_of, span, whole }
+import ./probability { Fraction }
 
 fn p_of(baseline: [F64], canary: [F64], bad: Direction, tolerance: Tolerance = 0.0) -> F64 {
   F64(p_value(samples_of(baseline, canary), bad, tolerance))

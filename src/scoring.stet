@@ -2,8 +2,10 @@
 import server/store
 import ./glitches { ValidRange }
 import ./holm
+import ./measurements { Direction, Sample, Samples, Tolerance }
 import ./percentiles { Entry, Reading }
-import ./rank_sum { Direction, Fraction, Probability, Sample, Samples, Tolerance }
+import ./probability { Fraction, Probability }
+import ./rank_sum
 
 pub type MetricName = Text where 1 <= it.size <= 200
 pub type Weight = Decimal(4) where 0 <= it <= 1_000_000

@@ -1,7 +1,7 @@
 // These tests break each rule in `State.rules` on purpose. The routes never do, so nothing else
 // would notice if a rule were weakened or removed.
 import server/members
-import ./rank_sum { Sample, Samples }
+import ./measurements { Sample, Samples }
 import ./scoring { Metric, Thresholds }
 
 const metric = Metric {

@@ -2,8 +2,9 @@
 import error
 import json { Json }
 import ./glitches { ValidRange }
+import ./measurements { Direction, Sample, Samples, Tolerance }
 import ./percentiles { Entry }
-import ./rank_sum { Direction, Sample, Samples, Tolerance }
+import ./rank_sum
 import ./scoring { Alpha, Metric, MetricName, Thresholds, Weight }
 
 const max_samples = 1_000_000

@@ -3,8 +3,9 @@
 import format
 import json { Json }
 import ./analysis { Analysis }
+import ./measurements { Direction }
 import ./percentiles { Entry, Percent, Reading }
-import ./rank_sum { Direction, Probability }
+import ./probability { Probability }
 import ./scoring { Comparison, Finding, Metric, Score, Summary, Thresholds, Verdict, Weight }
 
 pub type Status = pending | finished

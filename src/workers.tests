@@ -1,4 +1,4 @@
-import ./rank_sum { Samples }
+import ./measurements { Samples }
 import ./scoring { Metric }
 import ./submission { Upload }
 

@@ -5,8 +5,8 @@ import random
 import server/scenarios { kill, set_disk_fault, start, wait }
 import ../glitches { ValidRange }
 import ../main { with_server }
+import ../measurements { Direction, Sample, Samples, Tolerance }
 import ../percentiles { Entry, Percent, Reading }
-import ../rank_sum { Direction, Sample, Samples, Tolerance }
 import ../scoring { Alpha, Comparison, Metric, MetricName, Score, Summary, Thresholds, Weight }
 import ./plans { Plan, PlanMetric }
 import ./steps { finished, new_team, sign_up, submit }
