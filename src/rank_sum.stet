@@ -5,7 +5,7 @@ import ./forgive
 import ./measurements { fixed_point, Direction, Samples, Tolerance }
 import ./probability { Probability }
 import ./ranks
-import ./splits { ln_factorial }
+import ./splits
 
 // This keeps an exact count to about a millisecond.
 const max_counting_steps = 50_000
@@ -48,19 +48,5 @@ fn p_of_exceeding(high: [i128], low: [i128], max_steps: Int) -> F64 {
   pool = ranks.doubled_ranks(high + low)
   (high_ranks, low_ranks, ascending) = (pool[..high.size], pool[high.size..], pool.sorted())
   splits.chance_of_reaching(ascending, high.size, high_ranks.sum(), max_steps)
-    else approximate_p(high_ranks, low_ranks, ascending)
-}
-
-// Takes the doubled ranks of each side and of their pool, all in ascending order.
-fn approximate_p(high: [Int], low: [Int], pool: [Int]) -> F64 {
-  // The true p-value can't be under the chance of the very split that was seen. The estimate can,
-  // where nearly all of `high` ties at the top.
-  chance = (ln_orderings(high) + ln_orderings(low) - ln_orderings(pool)).exp()
-  max(estimate.chance_of_reaching(pool, high.size, high.sum()), chance)
-}
-
-// Returns the logarithm of the number of different orders in which these values could come.
-fn ln_orderings(ascending: [Int]) -> F64 {
-  ties = ascending.chunks_by(value => value)
-  ln_factorial(ascending.size) - ties.sum(tie => ln_factorial(tie.size))
+    else estimate.p_of_exceeding(high_ranks, low_ranks, ascending)
 }

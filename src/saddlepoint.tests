@@ -1,4 +1,4 @@
-import ./splits { ln_factorial }
+import ./estimate { ln_factorial }
 
 fn ln_choose(n: Int, k: Int) -> F64 { ln_factorial(n) - ln_factorial(k) - ln_factorial(n - k) }
 

@@ -83,6 +83,3 @@ pub fn running_totals(numbers: [Int]) -> List<Int> {
   for at, number in numbers { totals.push(totals[at] + number) }
   totals
 }
-
-// This is only for estimates. With a million samples, a chance from it has 9 good digits.
-pub fn ln_factorial(n: Int) -> F64 { F64(n + 1).ln_gamma() }
