@@ -2,129 +2,97 @@
 // moves each toward the good side, but stops at the baseline's best. It also stops at the best of
 // the baseline's values that it reaches, if that one is repeated. Past either, a canary's ordinary
 // samples would count in its favor, and could outvote a burst of bad ones.
+import ./measurements { as_badness, Direction }
 
 spec fn is_repeated(baseline: [i128], value: i128) -> Bool { baseline.count(it => it == value) > 1 }
 
-// For a metric whose higher samples are worse.
-pub fn increase(canary: [i128], baseline: [i128], tolerance: i128) -> List<i128> {
-  require not baseline.is_empty() and tolerance >= 0
+// How much worse `value` is than `other`. It's negative if it's better.
+spec fn worse_by(value: i128, other: i128, bad: Direction) -> Int {
+  if bad is :increase { value - other } else { other - value }
+}
+
+// Returns the canary's samples as the tolerance leaves them, for one bad direction.
+pub fn apply(canary: [i128], baseline: [i128], tolerance: i128, bad: Direction) -> List<i128> {
+  require not baseline.is_empty() and tolerance >= 0 and bad is not :either
   proved require baseline.is_sorted()
   claim result.size == canary.size
+  claim every at, sample in canary { result[at] == forgiven(sample, baseline, tolerance, bad) }
   claim if canary.is_sorted() { result.is_sorted() }
+
+  moved = canary.map(sample => forgiven(sample, baseline, tolerance, bad))
+  prove every at in 1..canary.size {
+    if canary[at - 1] <= canary[at] { moved[at - 1] <= moved[at] }
+  } by {
+    keeps_order(canary[at - 1], canary[at], baseline, tolerance, bad)
+  }
+
+  moved
+}
+
+proof fn keeps_order(low: i128, high: i128, baseline: [i128], tolerance: i128, bad: Direction) {
+  require not baseline.is_empty() and tolerance >= 0 and bad is not :either and baseline.is_sorted()
+  claim if low <= high {
+    forgiven(low, baseline, tolerance, bad) <= forgiven(high, baseline, tolerance, bad)
+  }
+}
+
+fn forgiven(sample: i128, baseline: [i128], tolerance: i128, bad: Direction) -> i128 {
+  proved require not baseline.is_empty() and tolerance >= 0 and bad is not :either
+  proved require baseline.is_sorted()
 
   // A sample moves by the whole tolerance if there's room, unless it stops on a repeated value. It
   // never moves further, or the other way.
-  claim every at, sample in canary {
-    sample - tolerance <= result[at] <= sample
-      and if baseline.any(usual => usual <= sample - tolerance) {
-        result[at] == sample - tolerance or is_repeated(baseline, result[at])
-      }
+  claim 0 <= worse_by(sample, result, bad) <= tolerance
+  claim if baseline.any(usual => worse_by(sample, usual, bad) >= tolerance) {
+    worse_by(sample, result, bad) == tolerance or is_repeated(baseline, result)
   }
 
-  // A sample counts as better than the whole baseline only if it's as it was uploaded.
-  claim every at, sample in canary {
-    if baseline.all(usual => result[at] < usual) { result[at] == sample }
-  }
+  // It counts as better than the whole baseline only if it's as it was uploaded.
+  claim if baseline.all(usual => worse_by(result, usual, bad) < 0) { result == sample }
 
   // It's moved past a repeated value only if the tolerance reaches a better one of the baseline's.
-  claim every at, sample in canary {
-    every usual in baseline {
-      if is_repeated(baseline, usual) and result[at] < usual <= sample {
-        baseline.any(better => sample - tolerance <= better < usual)
-      }
+  claim every usual in baseline {
+    if is_repeated(baseline, usual)
+        and worse_by(result, usual, bad) < 0 <= worse_by(sample, usual, bad) {
+      baseline.any(it => worse_by(it, usual, bad) < 0 and worse_by(sample, it, bad) <= tolerance)
     }
   }
 
   // It never counts as worse than a baseline sample that it's within the tolerance of.
-  claim every at, sample in canary {
-    every usual in baseline {
-      if sample <= usual + tolerance { result[at] <= usual }
-    }
+  claim every usual in baseline {
+    if worse_by(sample, usual, bad) <= tolerance { worse_by(result, usual, bad) <= 0 }
   }
 
-  best = baseline[0]
-  canary.map(sample => {
-    if sample < best { return sample }
-    moved = max(sample - tolerance, best)
-    if lowest_if_repeated(baseline, moved) is some(stop) and stop <= sample { stop } else { moved }
-  })
+  best = as_badness(baseline[if bad is :increase { 0 } else { baseline.size - 1 }], bad)
+  badness = as_badness(sample, bad)
+  if badness < best { return sample }
+  moved = as_badness(max(badness - tolerance, best), bad)
+  stop = best_if_repeated(baseline, moved, bad) else return moved
+  if as_badness(stop, bad) <= badness { stop } else { moved }
 }
 
-// For a metric whose lower samples are worse. Its claims mirror those above.
-pub fn decrease(canary: [i128], baseline: [i128], tolerance: i128) -> List<i128> {
-  require not baseline.is_empty() and tolerance >= 0
-  proved require baseline.is_sorted()
-  claim result.size == canary.size
-  claim if canary.is_sorted() { result.is_sorted() }
-  claim every at, sample in canary {
-    sample <= result[at] <= sample + tolerance
-      and if baseline.any(usual => usual >= sample + tolerance) {
-        result[at] == sample + tolerance or is_repeated(baseline, result[at])
-      }
-  }
-
-  claim every at, sample in canary {
-    if baseline.all(usual => result[at] > usual) { result[at] == sample }
-  }
-
-  claim every at, sample in canary {
-    every usual in baseline {
-      if is_repeated(baseline, usual) and result[at] > usual >= sample {
-        baseline.any(better => sample + tolerance >= better > usual)
-      }
-    }
-  }
-
-  claim every at, sample in canary {
-    every usual in baseline {
-      if sample >= usual - tolerance { result[at] >= usual }
-    }
-  }
-
-  best = baseline[baseline.size - 1]
-  canary.map(sample => {
-    if sample > best { return sample }
-    moved = min(sample + tolerance, best)
-    if highest_if_repeated(baseline, moved) is some(stop) and stop >= sample { stop } else { moved }
-  })
-}
-
-// Returns the lowest value that's at least `floor`, if it's repeated.
-fn lowest_if_repeated(ascending: [i128], floor: i128) -> i128? {
+// Returns the best value that's no better than `bound`, if it's repeated.
+fn best_if_repeated(ascending: [i128], bound: i128, bad: Direction) -> i128? {
   proved require ascending.is_sorted()
-  claim if result is some(lowest) {
-    lowest >= floor
-      and is_repeated(ascending, lowest)
-      and ascending.all(it => it < floor or it >= lowest)
+  claim if result is some(best) {
+    worse_by(best, bound, bad) >= 0
+      and is_repeated(ascending, best)
+      and ascending.all(it => worse_by(it, bound, bad) < 0 or worse_by(it, best, bad) >= 0)
   } else {
     every value in ascending {
-      if value >= floor and is_repeated(ascending, value) {
-        ascending.any(it => floor <= it < value)
+      if worse_by(value, bound, bad) >= 0 and is_repeated(ascending, value) {
+        ascending.any(it => worse_by(it, bound, bad) >= 0 and worse_by(it, value, bad) < 0)
       }
     }
   }
 
-  place = ascending.partition_point(it => it < floor)
-  if place < ascending.size and has_twin(ascending, place) { ascending[place] } else { none }
-}
-
-// Returns the highest value that's at most `ceiling`, if it's repeated.
-fn highest_if_repeated(ascending: [i128], ceiling: i128) -> i128? {
-  proved require ascending.is_sorted()
-  claim if result is some(highest) {
-    highest <= ceiling
-      and is_repeated(ascending, highest)
-      and ascending.all(it => it > ceiling or it <= highest)
+  place = if bad is :increase {
+    ascending.partition_point(it => it < bound)
   } else {
-    every value in ascending {
-      if value <= ceiling and is_repeated(ascending, value) {
-        ascending.any(it => ceiling >= it > value)
-      }
-    }
+    ascending.partition_point(it => it <= bound) - 1
   }
 
-  place = ascending.partition_point(it => it <= ceiling) - 1
-  if place >= 0 and has_twin(ascending, place) { ascending[place] } else { none }
+  if 0 <= place < ascending.size and has_twin(ascending, place) { ascending[place] } else { none }
 }
 
 // Whether another of these values is the same as the one at `place`.

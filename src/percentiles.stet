@@ -1,6 +1,6 @@
 // Judges one metric by its percentiles: against the baseline's, and against fixed limits.
 import ./exceedance { Race }
-import ./measurements { fixed_point, Direction, Sample, Samples, Tolerance }
+import ./measurements { as_badness, fixed_point, Direction, Sample, Samples, Tolerance }
 import ./probability { Probability }
 
 pub type Percent = Decimal(2) where 50 <= it <= 100
@@ -48,7 +48,7 @@ fn badness_of(number: Sample, bad: Direction) -> i128 {
   claim if bad is :increase { result == fixed_point(number) }
   claim if bad is :decrease { result == -fixed_point(number) }
 
-  if bad is :decrease { -fixed_point(number) } else { fixed_point(number) }
+  as_badness(fixed_point(number), bad)
 }
 
 data Graded { sample: Sample, badness: i128 }

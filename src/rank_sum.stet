@@ -20,25 +20,26 @@ pub fn p_value(
   baseline = samples.baseline.map(fixed_point).sorted()
   canary = samples.canary.map(fixed_point).sorted()
   margin = fixed_point(tolerance)
-  probability.from_float(match bad {
-    :increase => p_of_exceeding(forgive.increase(canary, baseline, margin), baseline, max_steps)
-    :decrease => p_of_exceeding(baseline, forgive.decrease(canary, baseline, margin), max_steps)
-    :either => {
-      2.0 * min(
-        p_of_exceeding(forgive.increase(canary, baseline, margin), baseline, max_steps),
-        p_of_exceeding(baseline, forgive.decrease(canary, baseline, margin), max_steps),
-      )
+  chances = bad.one_way_tests().map(way => {
+    forgiven = forgive.apply(canary, baseline, margin, way)
+
+    // A decrease swaps the sides. Negating them would change an estimate's digits.
+    if way is :increase {
+      p_of_exceeding(forgiven, baseline, max_steps)
+    } else {
+      p_of_exceeding(baseline, forgiven, max_steps)
     }
   })
+
+  smallest = chances.min() else panic("a metric is tested in some direction")
+  probability.from_float(F64(chances.size) * smallest)
 }
 
 // Returns the p-value that this many samples would give if every one of the canary's were worse
 // than all of the baseline's by more than the tolerance.
 pub fn p_value_of_worst_canary(samples: Samples, bad: Direction) -> Probability {
-  sides = if bad is :either { 2.0 } else { 1.0 }
-  probability.from_float(
-    sides * splits.chance_of_no_overlap(samples.canary.size, samples.baseline.size)
-  )
+  chance = splits.chance_of_no_overlap(samples.canary.size, samples.baseline.size)
+  probability.from_float(F64(bad.one_way_tests().size) * chance)
 }
 
 // Returns the one-sided p-value for "`high` tends to exceed `low`". Both are in ascending order.
