@@ -18,6 +18,10 @@ pub fn is_valid(sample: Sample, valid_range: ValidRange?) -> Bool {
   not is_under and not is_over
 }
 
+pub fn valid_of(side: [Sample], range: ValidRange?) -> List<Sample> {
+  side.filter(sample => is_valid(sample, range))
+}
+
 // Returns each side's valid samples, or none if a side has none.
 pub fn leave_out(samples: Samples, range: ValidRange?) -> Samples? {
   claim (result is not none)
@@ -30,8 +34,7 @@ pub fn leave_out(samples: Samples, range: ValidRange?) -> Samples? {
 
   claim if range is none { result is some(valid) and identical(valid, samples) }
 
-  baseline = samples.baseline.filter(sample => is_valid(sample, range))
-  canary = samples.canary.filter(sample => is_valid(sample, range))
+  (baseline, canary) = (valid_of(samples.baseline, range), valid_of(samples.canary, range))
   if baseline.is_empty() or canary.is_empty() { return none }
   Samples { baseline, canary }
 }

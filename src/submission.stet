@@ -114,52 +114,56 @@ pub fn Submission.uploads(self) -> List<Upload> {
     }
   }
 
-  if @metrics.all(new => new.weight == 0) { fail refusal("metrics", "no metric has any weight") }
-  if @metrics.sum(new => new.baseline.size + new.canary.size) > max_samples {
-    fail refusal("metrics", "there are over 1,000,000 samples in all")
-  }
-
+  // The first check that fails gives the refusal.
+  check_totals(@metrics)
   var uploads = List<Upload>(), names = Set<Text>()
   for at, new in @metrics {
     invariant every upload in uploads {
-      has_enough_samples(upload, @metrics.size, @thresholds.alpha)
+      glitches.leave_out(upload.samples, upload.metric.valid_range) is some(valid)
+        and 2 * valid.baseline.size >= upload.samples.baseline.size
+        and 2 * valid.canary.size >= upload.samples.canary.size
+        and has_enough_samples(upload, valid, @metrics.size, @thresholds.alpha)
     }
 
-    NewMetric { name, weight, bad_direction, tolerance, critical, baseline, canary, .. } = new
-    if names.has(name) {
-      fail refusal("metrics[{at}].name", "two metrics have the same name")
-    }
-
-    names.add(name)
+    upload = new.upload()
+    check_name(new.name, names, at)
     check_entries(new, at)
-    check_glitches(baseline, new.valid_range, at, "baseline")
-    check_glitches(canary, new.valid_range, at, "canary")
+    baseline = check_glitches(new.baseline, new.valid_range, at, "baseline")
+    canary = check_glitches(new.canary, new.valid_range, at, "canary")
+    valid = Samples { baseline, canary }
+    check_enough_samples(upload, valid, @metrics.size, @thresholds.alpha, at)
+    prove identical(glitches.leave_out(upload.samples, upload.metric.valid_range), some(valid))
 
-    // Such a test could pass however bad the canary was, even if its metric is critical.
-    metric = Metric {
-      name,
-      weight,
-      bad_direction,
-      tolerance,
-      critical,
-      valid_range: new.valid_range,
-    }
-
-    upload = Upload { metric, samples: Samples { baseline, canary }, entries: new.percentiles }
-    if not has_enough_samples(upload, @metrics.size, @thresholds.alpha) {
-      fail refusal(
-        "metrics[{at}]",
-        "a metric has too few samples to show even the worst regression",
-      )
-    }
-
+    names.add(new.name)
     uploads.push(upload)
   }
 
   uploads
 }
 
-// `at` is the metric's position in the plan.
+fn NewMetric.upload(self) -> Upload {
+  NewMetric { name, weight, bad_direction, tolerance, critical, valid_range, .. } = self
+  Upload {
+    metric: Metric { name, weight, bad_direction, tolerance, critical, valid_range },
+    samples: Samples { baseline: @baseline, canary: @canary },
+    entries: @percentiles,
+  }
+}
+
+fn check_totals(metrics: [NewMetric]) {
+  if metrics.all(new => new.weight == 0) { fail refusal("metrics", "no metric has any weight") }
+  if metrics.sum(new => new.baseline.size + new.canary.size) > max_samples {
+    fail refusal("metrics", "there are over 1,000,000 samples in all")
+  }
+}
+
+// Here and below, `at` is the metric's position in the plan.
+fn check_name(name: MetricName, earlier: Set<Text>, at: Int) {
+  if earlier.has(name) {
+    fail refusal("metrics[{at}].name", "two metrics have the same name")
+  }
+}
+
 fn check_entries(new: NewMetric, at: Int) {
   claim succeeds == has_sound_entries(new)
 
@@ -177,23 +181,32 @@ fn check_entries(new: NewMetric, at: Int) {
   }
 }
 
-// A side that has all but stopped reporting could pass on the few readings that it has left.
-fn check_glitches(samples: [Sample], range: ValidRange?, at: Int, side: Literal) {
+// Returns the side's valid samples. One that has all but stopped reporting is refused, since it
+// could pass on the few readings that it has left.
+fn check_glitches(samples: [Sample], range: ValidRange?, at: Int, side: Literal) -> List<Sample> {
   claim succeeds == (2 * samples.filter(it => glitches.is_valid(it, range)).size >= samples.size)
 
-  valid_count = samples.count(sample => glitches.is_valid(sample, range))
-  if samples.size - valid_count > valid_count {
+  valid = glitches.valid_of(samples, range)
+  if samples.size - valid.size > valid.size {
     fail refusal(
       "metrics[{at}].{side}",
       "a metric's {side} can't be judged, since most of its samples are glitches",
     )
   }
+
+  valid
 }
 
-fn has_enough_samples(upload: Upload, metric_count: Size, alpha: Alpha) -> Bool {
+// A test that has too few samples could pass however bad the canary was, even if its metric is
+// critical.
+fn check_enough_samples(upload: Upload, valid: Samples, metric_count: Size, alpha: Alpha, at: Int) {
+  if not has_enough_samples(upload, valid, metric_count, alpha) {
+    fail refusal("metrics[{at}]", "a metric has too few samples to show even the worst regression")
+  }
+}
+
+fn has_enough_samples(upload: Upload, valid: Samples, metric_count: Size, alpha: Alpha) -> Bool {
   tests = 1 + upload.entries.count(entry => entry.tolerance is not none)
-  valid = glitches.leave_out(upload.samples, upload.metric.valid_range)
-    else panic("at least half of each side is valid")
   whole = rank_sum.p_value_of_worst_canary(valid, upload.metric.bad_direction)
   whole * tests * metric_count <= alpha and upload.entries.all(entry => {
     entry.tolerance is none
