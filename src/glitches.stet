@@ -32,6 +32,7 @@ pub fn leave_out(samples: Samples, range: ValidRange?) -> Samples? {
       and identical(valid.canary, samples.canary.filter(it => is_valid(it, range)))
   }
 
+  // Without a range, every sample is used.
   claim if range is none { result is some(valid) and identical(valid, samples) }
 
   (baseline, canary) = (valid_of(samples.baseline, range), valid_of(samples.canary, range))

@@ -101,7 +101,9 @@ fn read(entry: Entry, baseline: [Graded], canary: [Graded], bad: Direction) -> R
     result.worse_count is none and result.p_value is none
   }
 
-  // A sample that's within the tolerance of the baseline's best is never counted.
+  // This is an entry's part of the rule in NOTES.md that a tolerance forgives what's within it.
+  // Whichever sample the percentile is, one that's within the tolerance of the baseline's best is
+  // never counted against the canary.
   claim if entry.tolerance is some(tolerance) and result.worse_count is some(count) {
     count <= count_over(canary, baseline[0].badness, fixed_point(tolerance))
   }

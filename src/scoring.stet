@@ -65,14 +65,6 @@ pub fn compare(metric: Metric, samples: Samples, entries: [Entry] = []) -> Compa
   claim result.baseline.count + result.baseline.glitches == samples.baseline.size
   claim result.canary.count + result.canary.glitches == samples.canary.size
 
-  // Without a range, every sample is used.
-  claim if metric.valid_range is none {
-    result.whole_p_value == rank_sum.p_value(samples, metric.bad_direction, metric.tolerance)
-      and identical(result.baseline, summarize(samples.baseline, samples.baseline.size))
-      and identical(result.canary, summarize(samples.canary, samples.canary.size))
-      and identical(result.readings, percentiles.measure(entries, samples, metric.bad_direction))
-  }
-
   valid = glitches.leave_out(samples, metric.valid_range)
     else panic("an upload has a valid sample on each side")
   whole_p_value = rank_sum.p_value(valid, metric.bad_direction, metric.tolerance)

@@ -248,7 +248,9 @@ test "a canary sample that gets worse never helps an entry, so long as it stays 
   }
 }
 
-test "an entry forgives a sample near the baseline's best, however many glitches are better" {
+// This is for the rules that glitches change no figure, and that a tolerance forgives what's within
+// it. If the seven glitches counted, the baseline's median would be one of them.
+test "an entry counts from the percentile of the valid baseline, however many glitches are better" {
   (bad, sign) = each((Direction.increase, 1), (Direction.decrease, -1))
   baseline = (List.filled(7, -99) + [2, 2, 2, 5, 5]).map(it => it * sign)
   canary = [2, 3, 3, 4, 7].map(it => it * sign)
