@@ -53,7 +53,7 @@ pub fn analysis_for(state: State, client: Client, team: Str, id: Str) -> Analysi
 }
 
 // Only background work has the Operator, so a handler can't call this.
-pub fn scorer_for(_operator: Operator, team: Str) -> Viewer {
+pub fn background_viewer_for(_operator: Operator, team: Str) -> Viewer {
   claim result.reader.owner == team
 
   Viewer { reader: private_rows.read_as(team) }

@@ -3,7 +3,7 @@ import random
 import ./numbers { quotient, whole }
 
 fn p_of(baseline_size: Size, place: Size, canary_size: Size, count: Size) -> Probability {
-  p_value(Race { baseline_size, place, canary_size }, count)
+  p_value(Lineup { baseline_size, place, canary_size }, count)
 }
 
 fn choose(n: Int, k: Int) -> Nat {
@@ -48,8 +48,8 @@ test "for up to ten samples, the p-value is the share of all orders that put as 
 
 // This counts another way. `count` come after the mark just when the worst few of all the samples,
 // as many as those and the baseline's that are after it, hold that many of the canary's.
-fn is_true_chance(race: Race, count: Size) -> Bool {
-  Race { baseline_size, place, canary_size } = race
+fn is_true_chance(lineup: Lineup, count: Size) -> Bool {
+  Lineup { baseline_size, place, canary_size } = lineup
   (size, worst) = (baseline_size + canary_size, count + baseline_size - place)
 
   // Either group can be the one that's drawn, so this takes the one that has fewer ways.
@@ -64,7 +64,7 @@ fn is_true_chance(race: Race, count: Size) -> Bool {
     ways = ways.add(choose(other, both).mul(choose(size - other, drawn - both)))
   }
 
-  is_rounding_of(p_value(race, count), ways, choose(size, drawn))
+  is_rounding_of(p_value(lineup, count), ways, choose(size, drawn))
 }
 
 test "the exceedance test's p-value is the true chance at every size" {
@@ -74,14 +74,14 @@ test "the exceedance test's p-value is the true chance at every size" {
   var rng = random.new(1)
   for _ in 0..(if canary_size > 10_000 { 4 } else { 20 }) {
     place = baseline_size - rng.below(baseline_size / 2 + 1)
-    race = Race { baseline_size, place, canary_size }
-    expect is_true_chance(race, 1 + rng.below(canary_size / 2 + 1))
+    lineup = Lineup { baseline_size, place, canary_size }
+    expect is_true_chance(lineup, 1 + rng.below(canary_size / 2 + 1))
   }
 }
 
 test "a far percentile's p-value is the true chance, with half a million samples a side" {
-  race = Race { baseline_size: 500_000, place: 499_950, canary_size: 500_000 }
-  expect is_true_chance(race, each(40, 70, 90, 120))
+  lineup = Lineup { baseline_size: 500_000, place: 499_950, canary_size: 500_000 }
+  expect is_true_chance(lineup, each(40, 70, 90, 120))
 }
 
 test "a chance that's a round number isn't rounded off it, however many samples there are" {

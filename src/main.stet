@@ -25,7 +25,7 @@ claim never uses private_rows.read_as except [
   access.viewer_for,
   access.writer_for,
   access.viewer_or_key,
-  access.scorer_for,
+  access.background_viewer_for,
   state.State.rules,
 ]
 

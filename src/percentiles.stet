@@ -1,5 +1,5 @@
 // Judges one metric by its percentiles: against the baseline's, and against fixed limits.
-import ./exceedance { Race }
+import ./exceedance { Lineup }
 import ./measurements { as_badness, fixed_point, Direction, Sample, Samples, Tolerance }
 import ./probability { Probability }
 
@@ -40,7 +40,7 @@ pub fn measure(entries: [Entry], samples: Samples, bad: Direction) -> List<Readi
 
 // Returns the p-value that an entry's test would give if it counted every one of the canary's.
 pub fn p_value_of_worst_canary(at: Percent, samples: Samples) -> Probability {
-  exceedance.p_value(race(at, samples.baseline.size, samples.canary.size), samples.canary.size)
+  exceedance.p_value(lineup(at, samples.baseline.size, samples.canary.size), samples.canary.size)
 }
 
 // Returns the number as a decimal that's higher the worse it is.
@@ -96,7 +96,7 @@ fn read(entry: Entry, baseline: [Graded], canary: [Graded], bad: Direction) -> R
     result.worse_count is some(count)
       and count
         == count_over(canary, percentile(baseline, entry.at).badness, fixed_point(tolerance))
-      and result.p_value == exceedance.p_value(race(entry.at, baseline.size, canary.size), count)
+      and result.p_value == exceedance.p_value(lineup(entry.at, baseline.size, canary.size), count)
   } else {
     result.worse_count is none and result.p_value is none
   }
@@ -128,7 +128,7 @@ fn read(entry: Entry, baseline: [Graded], canary: [Graded], bad: Direction) -> R
     allowed = mark.badness + fixed_point(tolerance)
     count = canary.count(it => it.badness > allowed)
     reading.worse_count = count
-    reading.p_value = exceedance.p_value(race(entry.at, baseline.size, canary.size), count)
+    reading.p_value = exceedance.p_value(lineup(entry.at, baseline.size, canary.size), count)
   }
 
   if entry.limit is some(limit) { reading.past_limit = own.badness > badness_of(limit, bad) }
@@ -146,8 +146,8 @@ fn place_of(at: Percent, size: Size) -> Size {
   Size((at.units * size).ceil_div(10_000))
 }
 
-fn race(at: Percent, baseline_size: Size, canary_size: Size) -> Race {
-  Race { baseline_size, place: place_of(at, baseline_size), canary_size }
+fn lineup(at: Percent, baseline_size: Size, canary_size: Size) -> Lineup {
+  Lineup { baseline_size, place: place_of(at, baseline_size), canary_size }
 }
 
 // Making canary samples worse never raises an entry's p-value, or brings it back within its limit,
@@ -187,7 +187,7 @@ pub fn worse_canary_never_helps(
       prove lower == count_over(sorted_was, mark.badness, margin)
       prove higher == count_over(sorted_now, mark.badness, margin)
       prove lower <= higher <= was.canary.size
-      sizes = race(entry.at, baseline.size, was.canary.size)
+      sizes = lineup(entry.at, baseline.size, was.canary.size)
       proof exceedance.higher_count_is_no_likelier(sizes, lower, higher)
     }
   }

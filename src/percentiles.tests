@@ -63,7 +63,7 @@ test "a reading is what the rules give in whole numbers" (seed: u32, at: Percent
   ((mark, place), (own, _)) =
     (plain_percentile(baseline, at, sign), plain_percentile(canary, at, sign))
   count = canary.count(it => (it - mark) * sign > tolerance)
-  sizes = Race { baseline_size: baseline.size, place, canary_size: canary.size }
+  sizes = Lineup { baseline_size: baseline.size, place, canary_size: canary.size }
   expect reading_of(entry, from_tenths(baseline), from_tenths(canary), bad) == Reading {
     entry,
     baseline: F64(mark) / 10.0,

@@ -65,8 +65,9 @@ pub Scorings is jobs.Queue {
 // Deleting this many of the largest analyses takes about a sixth of a second.
 pub const max_deleted_at_once = 20
 
-// The user that background changes are made for. No account or key has this id.
-pub const scorer: Str = "scorer"
+// The user that background changes are made for, which score analyses and erase deleted teams. No
+// account or key has this id.
+pub const background_user: Str = "background"
 
 pub fn State.is_member(self, member: Str, team: Str) -> Bool {
   @teams.all_with_key(it => it.member, member).from(team).through(team).count() > 0
@@ -143,7 +144,7 @@ pub State is saved_state.Stored {
         before.is_member(tx.user_id, id)
       } else {
         // Once it's deleted, it can only be erased.
-        tx.user_id == scorer
+        tx.user_id == background_user
           and (new_team?.read(private_rows.read_as(id))?.members.is_empty() else true)
       }
     })
@@ -176,7 +177,7 @@ pub State is saved_state.Stored {
 
     only_scoring = analyses.all_changes(before.analyses, (key, old_row, new_row) => {
       is_edit = old_row is not none and new_row is not none
-      not is_edit or (tx.user_id == scorer and before.uploads.count_under(key) > 0)
+      not is_edit or (tx.user_id == background_user and before.uploads.count_under(key) > 0)
     })
 
     tx.guard_rule("an analysis is edited only by scoring it", only_scoring)
@@ -253,7 +254,7 @@ pub State is saved_state.Stored {
 }
 
 fn may_edit(state: State, tx: Tx, team: Str) -> Bool {
-  tx.user_id == scorer
+  tx.user_id == background_user
     or state.is_member(tx.user_id, team)
     or api_keys.list(tx.members, :team(team)).any(key => tx.user_id == "key:{key.id}")
 }

@@ -70,7 +70,7 @@ test "only its members can change a team" {
   rule = "only its members can change a team"
   expect is_allowed("ann", state => put_team(edit state, "red", "bo"))
   expect is_allowed("bo", state => put_team(edit state, "blue", "bo"))
-  expect broken_rule(each("bo", scorer), delete_red) == rule
+  expect broken_rule(each("bo", background_user), delete_red) == rule
   expect broken_rule("bo", state => put_team(edit state, "red", "bo")) == rule
   expect broken_rule("bo", state => put_team(edit state, "blue", "ann")) == rule
 }
@@ -80,11 +80,11 @@ test "a deleted team can only be erased, and only in the background" {
   var before = State {}
   before.teams.put("red", Private("red", team))
 
-  (user_id, is_revived) = (each(scorer, "ann"), each(false, true))
+  (user_id, is_revived) = (each(background_user, "ann"), each(false, true))
   var after = copy before, tx = saved_state.fake_tx(user_id, Moment.epoch())
   if is_revived { put_team(edit after, "red", "ann") } else { after.teams.remove("red") }
   saved_state.run_rules(before, after, edit tx)
-  expect (tx.broken_rule is none) == (user_id == scorer and not is_revived)
+  expect (tx.broken_rule is none) == (user_id == background_user and not is_revived)
 }
 
 test "a team's last member can't leave it, though a deleted account is still in its row" {
@@ -121,13 +121,13 @@ test "only its team can change an analysis" {
 
 test "an analysis is edited only by scoring it" {
   rule = "an analysis is edited only by scoring it"
-  expect is_allowed(scorer, state => finish(edit state, "first", 2.0))
+  expect is_allowed(background_user, state => finish(edit state, "first", 2.0))
   expect broken_rule("ann", state => finish(edit state, "first", 2.0)) == rule
 }
 
 test "a verdict never changes" {
   rule = "a verdict never changes"
-  user_id = each(scorer, "ann")
+  user_id = each(background_user, "ann")
   expect broken_rule(user_id, state => finish(edit state, "done", 2.0)) == rule
   expect broken_rule(user_id, state => add_analysis(edit state, "done")) == rule
 }
@@ -147,14 +147,14 @@ test "an analysis has the uploads that it still needs, as they were sent" {
     expect broken_rule("ann", state => add_pair(edit state, positions)) == rule
   }
 
-  expect broken_rule(scorer, state => state.uploads.remove(("red", "first", 0))) == rule
+  expect broken_rule(background_user, state => state.uploads.remove(("red", "first", 0))) == rule
   id = each("first", "done", "unknown")
   other = Upload { ..upload, metric: Metric { ..metric, critical: false } }
   expect broken_rule("ann", state => state.uploads.put(("red", id, 0), Private("red", other)))
     == rule
 
   // The samples go once they're compared.
-  kept_samples = broken_rule(scorer, state => {
+  kept_samples = broken_rule(background_user, state => {
     finish(edit state, "first", 2.0)
     state.uploads.put(("red", "first", 0), Private("red", upload))
   })
@@ -173,7 +173,8 @@ test "a team has a job for each pending analysis" {
   rule = "a team has a job for each pending analysis"
   expect broken_rule("ann", state => add_analysis(edit state, "second"), job_count: 2) is none
   expect broken_rule("ann", state => add_analysis(edit state, "second"), job_count: 1) == rule
-  expect broken_rule(scorer, state => finish(edit state, "first", 2.0), job_count: 0) is none
+  expect broken_rule(background_user, state => finish(edit state, "first", 2.0), job_count: 0)
+    is none
 }
 
 fn add_finished(edit state: State, count: Int) {

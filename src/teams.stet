@@ -10,7 +10,7 @@ import server/verbs { Verbs }
 import ./access { Viewer }
 import ./paging { Wanted }
 import ./pipeline_keys
-import ./state { database, has_account, scorer, State, Team, TeamName }
+import ./state { database, has_account, background_user, State, Team, TeamName }
 
 const max_members = 1000
 
@@ -27,8 +27,8 @@ pub fn add_routes(edit router: http.Router<Text>) {
       database,
       state => state.teams.times(it => it.erase),
       (state, tx, team) => {
-        tx.act_for(operator, scorer)
-        erase_batch(edit state, edit tx, access.scorer_for(operator, team))
+        tx.act_for(operator, background_user)
+        erase_batch(edit state, edit tx, access.background_viewer_for(operator, team))
       },
     )
   })

@@ -12,7 +12,7 @@ import server/saved_state { Operator }
 import server/work_queue
 import ./access
 import ./scoring { Comparison }
-import ./state { database, scorer, AnalysisId, Scorings, State }
+import ./state { database, background_user, AnalysisId, Scorings, State }
 
 // The most saved jobs that are handed to the work queue at a time.
 const queue_size = 512
@@ -66,7 +66,7 @@ fn score(operator: Operator, which: AnalysisId) {
   loop {
     pending = database.state().uploads.all().under((which.team, which.id)).limit(1).to_list()
     [((_, _, position), stored)] = pending else return
-    upload = access.scorer_for(operator, which.team).open(stored)
+    upload = access.background_viewer_for(operator, which.team).open(stored)
     comparison = cores.compute(() => scoring.compare(upload.metric, upload.samples, upload.entries))
       else fail error.unavailable("the comparison was interrupted")
     save(operator, which, position, comparison)
@@ -76,10 +76,10 @@ fn score(operator: Operator, which: AnalysisId) {
 fn save(operator: Operator, which: AnalysisId, position: Int, comparison: Comparison) {
   AnalysisId { team, id } = which
   database.change(rules.no_caller(), (state, tx) => {
-    tx.act_for(operator, scorer)
+    tx.act_for(operator, background_user)
     if not state.uploads.has((team, id, position)) { return }  // It was deleted meanwhile.
 
-    var analysis = access.scorer_for(operator, team).open(state.analyses.get((team, id)))
+    var analysis = access.background_viewer_for(operator, team).open(state.analyses.get((team, id)))
     if position != analysis.comparisons.size { panic("metrics are compared in the plan's order") }
     analysis.record(comparison)
     state.analyses.put((team, id), Private(team, analysis))
